@@ -1,0 +1,23 @@
+# Notes
+
+## Open questions
+SPEC.md leaves these open. Each says what the program does until the owner decides.
+
+- **How deep is "a few levels"?** Three levels of brackets, so a nest has at most four pots.
+- **How far in is "inside"?** A tapered pot rides up on straw until its padding fits, so almost any
+  pot could perch in another's mouth. At least half its height has to be below its holder's rim.
+- **May pots stand side by side in a large one?** No. A pot holds one pot, which may hold another.
+- **What if one pot alone is over the lifting weight?** It can be neither listed nor left out, so
+  the whole order is refused.
+- **Which way is padding measured?** Straight across beside a pot, and straight down under it. On a
+  sloping wall the straw is thinner than that: about 3% at 15 degrees, and 30% at 45.
+- **Does straw count toward the lifting weight?** No, since nothing gives its weight.
+
+## Rules that must always hold
+1. Every pot that I ordered is on the list exactly once, and no other pot is.
+2. A pot goes inside another only when the padding fits at its base and at the outer pot's rim.
+3. No two pots in a nest touch: there's room for the straw all the way up, and underneath.
+4. No nest has more levels of brackets than the pallet format allows.
+5. No nest weighs more than I said we can lift.
+6. A nest's height on the list is the height of its highest rim.
+7. I never get a list that the old reader refuses, or reads as something else.
