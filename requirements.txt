@@ -1,0 +1,1 @@
+# files: legacy/pallet_list.py
