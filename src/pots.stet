@@ -1,0 +1,65 @@
+// The shape of a pot, and whether one has room for its padding inside another.
+//
+// A pot's body is a straight taper from its base to its top, where the rim sticks out as a collar.
+// Widths are diameters. A level is a height above a pot's base.
+
+// These bounds are far beyond any real pot. They keep the arithmetic from overflowing.
+pub const max_mm = 100_000
+pub type Length = Int where 1 <= it <= max_mm, "must be from 1 to 100,000 mm"
+pub type Padding = Int where 0 <= it <= max_mm, "must be from 0 to 100,000 mm"
+pub type Grams = Int where 1 <= it <= 1_000_000_000
+
+// The pallet format has no way to write any other character.
+const model_chars = ascii_set_where(c => c.is_letter() or c.is_digit() or "._/-".has(c))
+
+pub type Model = Text
+  where not it.is_empty() and it.bytes.all(c => model_chars.has(c)),
+    "must be made of A-Z, a-z, 0-9 and . _ / -"
+
+pub data Pot {
+  model: Model,
+  height: Length,
+  base: Length,        // across the outside of the base
+  top: Length,         // across the outside of the rim
+  rim_width: Length,   // from the rim's outer edge to the mouth
+  rim_height: Length,  // from the top of the rim to its underside
+  wall: Length,        // the thickness of the sides and of the floor
+  grams: Grams,
+}
+  where wall < height
+    and 2 * wall < base
+    and wall <= rim_width
+    and rim_height <= height
+    and base - 2 * wall <= top - 2 * rim_width
+
+fn Pot.mouth(self) -> Int { @top - 2 * @rim_width }
+
+// The body's outside width at a level, times the pot's height, so that nothing is rounded.
+fn Pot.scaled_width(self, level: Int) -> Int {
+  flare = @mouth() + 2 * @wall - @base
+  @base * @height + flare * level
+}
+
+fn Pot.has_room_for(self, width: Int, level: Int) -> Bool {
+  (width + 2 * @wall) * @height <= @scaled_width(level)
+}
+
+fn Pot.is_within(self, width: Int, level: Int) -> Bool { @scaled_width(level) <= width * @height }
+
+// Says whether the padding fits when the base of `inner` is `rise` above the base of `outer`.
+// Pots never narrow toward the top, so what fits at one rise also fits at any greater one.
+pub fn fits(outer: Pot, inner: Pot, rise: Int, padding: Padding) -> Bool {
+  if rise >= outer.height { return true }
+
+  rise >= outer.wall + padding
+    and outer.has_room_for(inner.base + 2 * padding, rise)
+    and inner.is_within(outer.mouth() - 2 * padding, min(outer.height - rise, inner.height))
+    and rim_is_clear(outer, inner, rise, padding)
+}
+
+// The inner pot's own rim has to stay above the outer one's, or else fit inside the outer pot.
+fn rim_is_clear(outer: Pot, inner: Pot, rise: Int, padding: Padding) -> Bool {
+  underside = rise + inner.height - inner.rim_height
+  underside >= outer.height + padding
+    or outer.has_room_for(inner.top + 2 * padding, min(underside, outer.height))
+}

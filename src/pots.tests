@@ -1,0 +1,76 @@
+import ./samples { Detail, Sketch, pot }
+
+// Inside, this is 180 mm wide at level 0, and gains 1 mm for every 2 up to its 330 mm mouth.
+fn planter() -> Pot { pot("PLANTER", height: 300, base: 200, top: 370) }
+
+test "the padding has to fit under the base" {
+  small = pot("SMALL", height: 100, base: 60, top: 100)
+  expect fits(planter(), small, 25, padding: 15)
+  expect not fits(planter(), small, 24, padding: 15)
+}
+
+test "the padding has to fit around the base" {
+  tube = pot("TUBE", height: 400, base: 200, top: 220)
+  expect fits(planter(), tube, 80, padding: 10)
+  expect not fits(planter(), tube, 79, padding: 10)
+}
+
+test "the padding has to fit at the outer pot's rim" {
+  cone = pot("CONE", height: 400, base: 100, top: 520)  // It's 310 mm wide at level 210.
+  expect fits(planter(), cone, 90, padding: 10)
+  expect not fits(planter(), cone, 89, padding: 10)
+}
+
+test "a rim that's too wide to go in stays above the outer rim" {
+  collared = Pot { ..pot("COLLARED", height: 200, base: 100, top: 400), rim_width: 130 }
+  expect fits(planter(), collared, 130, padding: 10)
+  expect not fits(planter(), collared, 129, padding: 10)
+}
+
+test "a rim that goes in has padding around it" {
+  bowl = pot("BOWL", height: 100, base: 100, top: 240)
+  expect fits(planter(), bowl, 80, padding: 10)
+  expect not fits(planter(), bowl, 79, padding: 10)
+}
+
+test "the largest sizes don't overflow" {
+  huge = pot("HUGE", height: max_mm, base: 21, top: max_mm)
+  expect fits(huge, huge, 50_000, padding: 10)
+  expect not fits(huge, huge, 50_000, padding: max_mm)
+}
+
+// The model measures both pots at every millimetre, in floating point.
+fn body_at(shape: Pot, level: Int) -> F64 {
+  shoulder = shape.top - 2 * (shape.rim_width - shape.wall)
+  share = F64(level) / F64(shape.height)
+  F64(shape.base) * (1.0 - share) + F64(shoulder) * share
+}
+
+fn fits_by_measuring(outer: Pot, inner: Pot, rise: Int, padding: Int) -> Bool {
+  if rise >= outer.height { return true }
+  if rise - outer.wall < padding { return false }
+
+  underside = rise + inner.height - inner.rim_height
+  for level in rise..=min(outer.height, rise + inner.height) {
+    // A rim that's just above the outer one counts as level with it.
+    is_rim = level >= min(underside, outer.height) and underside < outer.height + padding
+    width = if is_rim { F64(inner.top) } else { body_at(inner, level - rise) }
+    gap = (body_at(outer, level) - width) / 2.0 - F64(outer.wall)
+    if gap < F64(padding) - 1e-9 { return false }
+  }
+
+  true
+}
+
+test "it agrees with measuring, and a pot that fits still fits higher up" (
+  first: Sketch,
+  second: Sketch,
+  padding: Detail,
+) {
+  outer = first.pot("OUTER")
+  inner = second.pot("INNER")
+  for rise in 0..=outer.height {
+    expect fits(outer, inner, rise, padding) == fits_by_measuring(outer, inner, rise, padding)
+    if fits(outer, inner, rise, padding) { expect fits(outer, inner, rise + 1, padding) }
+  }
+}

@@ -1,0 +1,36 @@
+// Pots for the other tests to use.
+import ./pots { Grams, Length, Model, Pot }
+
+// A pot with 10 mm walls, and a rim that's 20 mm wide and 20 mm high.
+pub fn pot(model: Model, height: Length, base: Length, top: Length, grams: Grams = 1000) -> Pot {
+  Pot { model, height, base, top, rim_width: 20, rim_height: 20, wall: 10, grams }
+}
+
+// Any sketch makes a valid pot, of a size at which generated pots often fit in each other.
+pub data Sketch {
+  depth: Centimetres,
+  floor: Centimetres,
+  flare: Centimetres,
+  wall: Detail,
+  overhang: Detail,
+  rim_height: Detail,
+  kilograms: Detail,
+}
+
+pub type Centimetres = Int where 0 <= it <= 30
+pub type Detail = Int where 0 <= it <= 15
+
+pub fn Sketch.pot(self, model: Model) -> Pot {
+  wall = 1 + @wall
+  base = 2 * wall + 1 + 10 * @floor
+  Pot {
+    model,
+    height: 40 + 10 * @depth,
+    base,
+    top: base + 10 * @flare + 2 * @overhang,
+    rim_width: wall + @overhang,
+    rim_height: 1 + 2 * @rim_height,
+    wall,
+    grams: 1000 + 1000 * @kilograms,
+  }
+}
