@@ -1,0 +1,113 @@
+// What the padding is for, in terms of the space between two pots. Only claims use this module.
+// `pots.fits` looks at just the base and the rims, and the proof here shows that's enough.
+import ./pots { Padding, Pot }
+
+// The width of the body at a level is this number divided by the pot's height.
+spec fn body(pot: Pot, level: Int) -> Int {
+  shoulder = pot.top - 2 * (pot.rim_width - pot.wall)
+  pot.base * (pot.height - level) + shoulder * level
+}
+
+// The same for the hollow in the pot.
+spec fn hollow(pot: Pot, level: Int) -> Int { body(pot, level) - 2 * pot.wall * pot.height }
+
+// The room that's left beside the inner body and its padding at one of the outer pot's levels,
+// times both heights.
+spec fn slack(outer: Pot, inner: Pot, rise: Int, padding: Int, level: Int) -> Int {
+  hollow(outer, level) * inner.height
+    - (body(inner, level - rise) + 2 * padding * inner.height) * outer.height
+}
+
+// At every millimetre of height that the two pots share, there's padding on both sides of the inner
+// one's body and of its rim. There's padding under its base too, and under a rim that overhangs.
+pub spec fn is_padded(outer: Pot, inner: Pot, rise: Int, padding: Int) -> Bool {
+  if rise >= outer.height { return true }
+
+  underside = rise + inner.height - inner.rim_height
+  rise - outer.wall >= padding
+    and (every level in rise..=min(outer.height, rise + inner.height) {
+      slack(outer, inner, rise, padding, level) >= 0
+    })
+    and (every level in underside..outer.height {
+      (inner.top + 2 * padding) * outer.height <= hollow(outer, level)
+    })
+    and (underside - outer.height >= padding
+      or inner.top + 2 * padding <= outer.top - 2 * outer.rim_width)
+}
+
+pub proof fn fitting_pots_are_padded(outer: Pot, inner: Pot, rise: Int, padding: Padding) {
+  claim if pots.fits(outer, inner, rise, padding) { is_padded(outer, inner, rise, padding) }
+
+  if rise < outer.height and pots.fits(outer, inner, rise, padding) {
+    end = min(outer.height, rise + inner.height)
+    underside = rise + inner.height - inner.rim_height
+    prove every level in underside..=outer.height {
+      hollow(outer, underside) <= hollow(outer, level)
+    } by {
+      widens(outer, underside, level)
+    }
+
+    prove slack(outer, inner, rise, padding, rise) >= 0
+    if end == outer.height {
+      slack_at_mouth(outer, inner, rise, padding)
+    } else {
+      widens(outer, underside, end)
+      slack_at_top(outer, inner, rise, padding)
+    }
+
+    prove every level in rise..=end { slack(outer, inner, rise, padding, level) >= 0 } by {
+      slack_between(outer, inner, rise, padding, end, level)
+    }
+  }
+}
+
+proof fn widens(pot: Pot, low: Int, high: Int) {
+  require low <= high
+  claim hollow(pot, low) <= hollow(pot, high)
+}
+
+proof fn slack_at_mouth(outer: Pot, inner: Pot, rise: Int, padding: Int) {
+  require body(inner, outer.height - rise)
+    <= (outer.top - 2 * outer.rim_width - 2 * padding) * inner.height
+  claim slack(outer, inner, rise, padding, outer.height) >= 0
+
+  mul_monotonic(
+    body(inner, outer.height - rise),
+    (outer.top - 2 * outer.rim_width - 2 * padding) * inner.height,
+    outer.height,
+  )
+}
+
+// A pot that's wholly inside is no wider at its top than its rim is.
+proof fn slack_at_top(outer: Pot, inner: Pot, rise: Int, padding: Int) {
+  require (inner.top + 2 * padding) * outer.height <= hollow(outer, rise + inner.height)
+  claim slack(outer, inner, rise, padding, rise + inner.height) >= 0
+
+  shoulder = inner.top - 2 * (inner.rim_width - inner.wall)
+  mul_monotonic(shoulder + 2 * padding, inner.top + 2 * padding, outer.height)
+  mul_monotonic(
+    (shoulder + 2 * padding) * outer.height,
+    hollow(outer, rise + inner.height),
+    inner.height,
+  )
+}
+
+// Both walls are straight, so the gap between them is narrowest at one end.
+proof fn slack_between(outer: Pot, inner: Pot, rise: Int, padding: Int, end: Int, level: Int) {
+  require rise <= level <= end
+  require slack(outer, inner, rise, padding, rise) >= 0
+  require slack(outer, inner, rise, padding, end) >= 0
+  claim slack(outer, inner, rise, padding, level) >= 0
+
+  start = slack(outer, inner, rise, padding, 0)
+  slope = slack(outer, inner, rise, padding, 1) - start
+  prove slack(outer, inner, rise, padding, rise) == start + slope * rise
+  prove slack(outer, inner, rise, padding, end) == start + slope * end
+  prove slack(outer, inner, rise, padding, level) == start + slope * level
+  line_between(start, slope, rise, end, level)
+}
+
+proof fn line_between(start: Int, slope: Int, low: Int, high: Int, at: Int) {
+  require low <= at <= high, start + slope * low >= 0, start + slope * high >= 0
+  claim start + slope * at >= 0
+}
