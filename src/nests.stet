@@ -1,0 +1,116 @@
+// A nest of pots, one inside the next. The claims on Nest mean that no unsafe one can be made.
+import ./gaps
+import ./pots { Grams, Padding, Pot }
+
+// The pallet format allows three levels of brackets.
+pub const max_pots = 4
+
+pub data Rules { padding: Padding, lifting_grams: Grams }
+
+// `pots` go from the outside in. `levels` has the height of each one's base above the ground.
+pub type Nest {
+  pub readonly rules: Rules,
+  pub readonly pots: List<Pot>,
+  pub readonly levels: List<Size>,
+}
+  claim 1 <= @pots.size <= 4
+  claim @levels.size == @pots.size and @levels[0] == 0
+  claim @pots.sum(pot => pot.grams) <= @rules.lifting_grams
+
+  // A pot has padding against every pot around it, and not just the one that holds it.
+  claim every inner in 0..@pots.size {
+    every outer in 0..inner {
+      gaps.is_padded(@pots[outer], @pots[inner], @levels[inner] - @levels[outer], @rules.padding)
+    }
+  }
+
+  // At least half of a pot is below the rim of the one that holds it.
+  claim every at in 1..@pots.size {
+    2 * (@levels[at - 1] + @pots[at - 1].height - @levels[at]) >= @pots[at].height
+  }
+
+// Nests the pots in the order given, each as low as it will go. Returns none if that breaks a rule.
+pub fn Nest.of(outside_in: [Pot], rules: Rules) -> Nest? {
+  claim if result is some(nest) { nest.pots == outside_in and nest.rules == rules }
+  claim if outside_in is [pot] { (result is not none) == (pot.grams <= rules.lifting_grams) }
+
+  if not (1 <= outside_in.size <= max_pots) { return none }
+  if outside_in.sum(pot => pot.grams) > rules.lifting_grams { return none }
+
+  var levels: List<Size> = [0]
+  for at in 1..outside_in.size {
+    invariant levels.size == at and levels[0] == 0
+    invariant every inner in 0..at {
+      every outer in 0..inner {
+        gaps.is_padded(
+          outside_in[outer],
+          outside_in[inner],
+          levels[inner] - levels[outer],
+          rules.padding,
+        )
+      }
+    }
+
+    invariant every inner in 1..at {
+      2 * (levels[inner - 1] + outside_in[inner - 1].height - levels[inner])
+        >= outside_in[inner].height
+    }
+
+    levels.push(try lowest_level(outside_in[..at], levels, outside_in[at], rules.padding))
+  }
+
+  Nest { rules, pots: copy outside_in, levels }
+}
+
+// Finds where a pot comes to rest in the innermost of the pots `around` it. It can do that by
+// halving, because a pot that fits at one level also fits at any higher one.
+fn lowest_level(around: [Pot], levels: [Size], pot: Pot, padding: Padding) -> Size? {
+  claim if result is some(level) {
+    (every at, outer in around { gaps.is_padded(outer, pot, level - levels[at], padding) })
+      and 2 * (levels[around.size - 1] + around[around.size - 1].height - level) >= pot.height
+  }
+
+  holder = around.size - 1
+  var low = levels[holder], high = levels[holder] + around[holder].height - pot.height.ceil_div(2)
+  if high < low or not fits_at(high, around, levels, pot, padding) { return none }
+
+  while low < high {
+    invariant every at, outer in around { gaps.is_padded(outer, pot, high - levels[at], padding) }
+
+    middle = low + (high - low) / 2
+    if fits_at(middle, around, levels, pot, padding) { high = middle } else { low = middle + 1 }
+  }
+
+  high
+}
+
+// A pot can stick out of a small holder and reach the wall of a larger one, so each is checked.
+fn fits_at(level: Int, around: [Pot], levels: [Size], pot: Pot, padding: Padding) -> Bool {
+  claim if result {
+    every at, outer in around { gaps.is_padded(outer, pot, level - levels[at], padding) }
+  }
+
+  for at, outer in around {
+    if not pots.fits(outer, pot, level - levels[at], padding) { return false }
+    proof gaps.fitting_pots_are_padded(outer, pot, level - levels[at], padding)
+  }
+
+  true
+}
+
+// The highest rim may be any pot's, since a small one can be wholly inside another.
+pub fn Nest.height(self) -> Int {
+  claim every at, pot in @pots { @levels[at] + pot.height <= result }
+  claim any at, pot in @pots { @levels[at] + pot.height == result }
+
+  var highest = Int(@pots[0].height)
+  for at, pot in @pots {
+    invariant any top, each in @pots { @levels[top] + each.height == highest }
+
+    highest = max(highest, @levels[at] + pot.height)
+  }
+
+  highest
+}
+
+pub fn Nest.grams(self) -> Int { @pots.sum(pot => pot.grams) }

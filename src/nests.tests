@@ -1,0 +1,71 @@
+import ./samples { Detail, Sketch, pot }
+
+const usual = Rules { padding: 10, lifting_grams: 25_000 }
+
+fn planter() -> Pot { pot("PLANTER", height: 300, base: 200, top: 370) }
+
+fn nest_of(outside_in: [Pot]) -> Nest { Nest.of(outside_in, usual) else panic("they should fit") }
+
+test "identical pots ride up until the padding fits" {
+  nest = nest_of(List.filled(4, planter()))
+  expect nest.levels == [0, 80, 160, 240]
+  expect nest.height() == 540 and nest.grams() == 4000
+}
+
+test "a pot that's wholly inside adds no height" {
+  nest = nest_of([planter(), pot("SMALL", height: 100, base: 60, top: 100)])
+  expect nest.levels == [0, 20] and nest.height() == 300
+}
+
+test "a nest has from one to four pots" {
+  expect Nest.of([], usual) is none
+  expect Nest.of(List.filled(5, planter()), usual) is none
+}
+
+test "a nest may weigh exactly the lifting weight" {
+  expect Nest.of([planter(), planter()], Rules { ..usual, lifting_grams: 2000 }) is not none
+  expect Nest.of([planter(), planter()], Rules { ..usual, lifting_grams: 1999 }) is none
+}
+
+test "at least half of a pot has to be inside" {
+  expect nest_of([planter(), pot("TUBE", height: 440, base: 200, top: 220)]).levels == [0, 80]
+  expect Nest.of([planter(), pot("TUBE", height: 441, base: 200, top: 220)], usual) is none
+}
+
+test "a pot that fits its holder may still hit the pot around that" {
+  tube = pot("TUBE", height: 600, base: 260, top: 280)
+  cup = pot("CUP", height: 150, base: 120, top: 220)
+  collared = Pot { ..pot("COLLARED", height: 200, base: 60, top: 300), rim_width: 110 }
+  expect Nest.of([tube, cup], usual) is not none
+  expect Nest.of([cup, collared], usual) is not none
+  expect Nest.of([tube, cup, collared], usual) is none
+}
+
+// Tries every level from the ground up.
+fn levels_by_trying(outside_in: [Pot], padding: Padding) -> List<Int>? {
+  var levels: List<Int> = [0]
+  for at in 1..outside_in.size {
+    inner = outside_in[at]
+    rim = levels[at - 1] + outside_in[at - 1].height
+    var level = 0
+    while not (every outer in 0..at {
+      pots.fits(outside_in[outer], inner, level - levels[outer], padding)
+    }) {
+      level += 1
+    }
+
+    if 2 * (rim - level) < inner.height { return none }
+    levels.push(level)
+  }
+
+  levels
+}
+
+test "each pot sits as low as it can" (first: Sketch, others: List<Sketch>, padding: Detail) {
+  // The widest goes outside, so that many of these nests are possible.
+  sketches = [first] + others.first_items(3)
+  outside_in = sketches.map(sketch => sketch.pot("POT")).sorted_by(each => -each.top)
+  nest = Nest.of(outside_in, Rules { padding, lifting_grams: 100_000 })
+  expect nest.map(found => found.levels.map(level => Int(level)))
+    == levels_by_trying(outside_in, padding)
+}
