@@ -1,0 +1,78 @@
+import ./old_module { Item, OldModule }
+import ./samples { Detail, Sketch, pot }
+
+const usual = Rules { padding: 10, lifting_grams: 25_000 }
+
+fn large() -> Pot {
+  pot("LARGE", height: 400, base: 280, top: 500, grams: 11_000)
+}
+
+fn medium() -> Pot { pot("MEDIUM", height: 300, base: 200, top: 370, grams: 5000) }
+fn small() -> Pot { pot("SMALL", height: 160, base: 100, top: 220, grams: 1500) }
+
+fn plan(order: [(Pot, Size)]) -> List<Text> {
+  pack(Map.of_pairs(copy order), usual).map(batch => {
+    "{batch.copies} x {batch.nest.pots.map(each => "{each.model}").join(" ")}"
+  })
+}
+
+expect plan([]).is_empty()
+
+test "different models travel together" {
+  expect plan([(small(), 2), (large(), 1), (medium(), 1)]) == ["1 x LARGE MEDIUM SMALL SMALL"]
+}
+
+test "a light pot uses the weight that a wider one would exceed" {
+  expect plan([(large(), 5), (medium(), 6), (small(), 4)])
+    == ["2 x LARGE LARGE SMALL SMALL", "1 x LARGE MEDIUM MEDIUM", "1 x MEDIUM MEDIUM MEDIUM MEDIUM"]
+}
+
+test "a flared pot stands in a narrower straight one" {
+  tube = pot("TUBE", height: 300, base: 280, top: 300)
+  cone = pot("CONE", height: 300, base: 100, top: 340)
+  expect plan([(tube, 3), (cone, 1)]) == ["1 x TUBE CONE", "2 x TUBE"]
+}
+
+test "a huge order is packed a batch at a time" {
+  expect plan([(small(), 1_000_000_001)]) == ["250000000 x SMALL SMALL SMALL SMALL", "1 x SMALL"]
+}
+
+test "a pot that's too heavy by itself is refused, unless none is ordered" {
+  heavy = Pot { ..small(), grams: 25_001 }
+  expect plan([(large(), 1), (heavy, 1)]) fails TooHeavy { model: "SMALL", grams: 25_001 }
+  expect plan([(large(), 1), (heavy, 0)]) == ["1 x LARGE"]
+  expect plan([(Pot { ..small(), grams: 25_000 }, 2)]) == ["2 x SMALL"]
+}
+
+fn order_of(lines: [(Sketch, Detail)]) -> Quantities {
+  var order = Quantities()
+  for at, (sketch, quantity) in lines { order[sketch.pot("P{at}")] = quantity }
+  order
+}
+
+test "the order of the lines doesn't matter" (lines: List<(Sketch, Detail)>) {
+  order = order_of(lines)
+  backward = Map.of(order.entry_list().reversed(), entry => (entry.key, entry.value))
+  expect pack(order, usual) == pack(backward, usual)
+}
+
+test "it never takes more nests or more floor than the old writer" (lines: List<(Sketch, Detail)>) {
+  order = order_of(lines)
+  items = order.map((each, quantity) => {
+    pair = Nest.of([each, each], usual)
+    rise_mm = pair.map(nest => nest.height() - each.height)
+    Item { model: each.model, quantity, height_mm: each.height, rise_mm, grams: each.grams }
+  })
+
+  widths = Map.of(order.keys(), each => ("{each.model}", each.top))
+  entries = OldModule.read(OldModule.write(items, usual.lifting_grams))
+
+  batches = pack(order, usual)
+  expect batches.sum(batch => batch.copies) <= entries.sum(entry => entry.copies)
+  expect batches.sum(batch => batch.copies * widest(batch.nest).pow(2))
+    <= entries.sum(entry => entry.copies * Int(widths[entry.models[0]]).pow(2))
+}
+
+fn widest(nest: Nest) -> Int {
+  nest.pots.map(each => each.top).max() else panic("it has a pot")
+}
