@@ -1,0 +1,81 @@
+import ./nests { Rules }
+import ./old_module { Item }
+import ./pots { Pot }
+import ./samples { Detail, Sketch, pot }
+
+const usual = Rules { padding: 10, lifting_grams: 25_000 }
+
+fn planter() -> Pot {
+  pot("PLANTER", height: 300, base: 200, top: 370, grams: 5000)
+}
+
+fn cup() -> Pot {
+  pot("cup_1.5/b-2", height: 100, base: 60, top: 100, grams: 400)
+}
+
+fn order_of(lines: [(Pot, Size)]) -> Quantities { Map.of_pairs(copy lines) }
+fn list_for(order: Quantities) -> Text { checked_list(order, packing.pack(order, usual)) }
+
+test "a list has each nest's pots, height and weight" {
+  expect list_for(order_of([(planter(), 10), (cup(), 1)])) == """
+    PALLET LIST
+    2 x PLANTER[PLANTER[PLANTER[PLANTER]]] 540mm 20000g
+    1 x PLANTER[PLANTER[cup_1.5/b-2]] 380mm 10400g
+    TOTAL 3 nests 11 pots
+
+    """
+}
+
+expect list_for(order_of([])) == "PALLET LIST\nTOTAL 0 nests 0 pots\n"
+
+test "for one model, it writes exactly what the old writer does" {
+  quantity = each(0..10)
+  item = Item { model: "PLANTER", quantity, height_mm: 300, rise_mm: 80, grams: 5000 }
+  expect list_for(order_of([(planter(), quantity)])) == OldModule.write([item], 25_000)
+}
+
+test "the old reader's depth is the same as ours" {
+  deepest = Entry { copies: 1, models: List.filled(nests.max_pots, "A"), height_mm: 1, grams: 1 }
+  expect OldModule.read(format([deepest])) == [deepest]
+  expect OldModule.read(format([
+    Entry { ..deepest, models: deepest.models + ["A"] },
+  ])) fails old_module.Unreadable { line: 2, .. }
+}
+
+test "every list passes the old reader" (lines: List<(Sketch, Detail)>) {
+  var order = Quantities()
+  for at, (sketch, quantity) in lines { order[sketch.pot("P{at}")] = quantity }
+  expect list_for(order).ends_with(" {lines.sum(line => line.1)} pots\n")
+}
+
+test "any model that we accept is one that the old reader does" (model: pots.Model) {
+  expect list_for(order_of([(Pot { ..cup(), model }, 1)])).contains(" x {model} ")
+}
+
+test "a packing with a pot too few, too many or of the wrong model is stopped" {
+  batches = packing.pack(order_of([(planter(), 2)]), usual)
+  wrong = each(
+    order_of([(planter(), 3)]),
+    order_of([(planter(), 1)]),
+    order_of([(planter(), 1), (cup(), 1)]),
+  )
+  expect checked_list(wrong, batches) fails CheckFailure.misread
+}
+
+test "a list that's read as other nests is stopped, even with the right pots" {
+  apart = Entry { copies: 2, models: ["PLANTER"], height_mm: 300, grams: 5000 }
+  too_low = Entry { copies: 1, models: ["PLANTER", "PLANTER"], height_mm: 379, grams: 10_000 }
+  OldModule.read.answer_next([each(apart, too_low)])
+  expect list_for(order_of([(planter(), 2)])) fails CheckFailure.misread
+}
+
+type RefusingReader {}
+
+RefusingReader is OldModule {
+  fn read(self, _text: Str) -> List<Entry> { fail old_module.Unreadable { line: 2, reason: "no" } }
+  fn write(self, _order: [Item], _lifting_grams: Int) -> Text { panic("it only reads") }
+}
+
+test "a list that the old reader refuses is stopped" with OldModule = RefusingReader {} {
+  expect list_for(order_of([(planter(), 2)])) fails CheckFailure.refused(2, "no")
+}
