@@ -2,12 +2,13 @@
 //
 // A pot's body is a straight taper from its base to its top, where the rim sticks out as a collar.
 // Widths are diameters. A level is a height above a pot's base.
+import csv
 
 // These bounds are far beyond any real pot. They keep the arithmetic from overflowing.
 pub const max_mm = 100_000
 pub type Length = Int where 1 <= it <= max_mm, "must be from 1 to 100,000 mm"
 pub type Padding = Int where 0 <= it <= max_mm, "must be from 0 to 100,000 mm"
-pub type Grams = Int where 1 <= it <= 1_000_000_000
+pub type Grams = Int where 1 <= it <= 1_000_000_000, "must be from 1 to 1,000,000,000 g"
 
 // The pallet format has no way to write any other character.
 const model_chars = ascii_set_where(c => c.is_letter() or c.is_digit() or "._/-".has(c))
@@ -26,11 +27,20 @@ pub data Pot {
   wall: Length,        // the thickness of the sides and of the floor
   grams: Grams,
 }
-  where wall < height
-    and 2 * wall < base
-    and wall <= rim_width
-    and rim_height <= height
-    and base - 2 * wall <= top - 2 * rim_width
+  where wall < height and 2 * wall < base, "the wall is too thick to leave any room inside",
+    wall <= rim_width, "the rim is narrower than the wall",
+    rim_height <= height, "the rim is higher than the pot",
+    base - 2 * wall <= top - 2 * rim_width, "the pot is narrower at its mouth than at its base"
+
+Pot is csv.Csv {
+  height as "height_mm",
+  base as "base_mm",
+  top as "top_mm",
+  rim_width as "rim_width_mm",
+  rim_height as "rim_height_mm",
+  wall as "wall_mm",
+  grams as "weight_g"
+}
 
 fn Pot.mouth(self) -> Int { @top - 2 * @rim_width }
 
