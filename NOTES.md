@@ -21,3 +21,15 @@ SPEC.md leaves these open. Each says what the program does until the owner decid
 5. No nest weighs more than I said we can lift.
 6. A nest's height on the list is the height of its highest rim.
 7. I never get a list that the old reader refuses, or reads as something else.
+
+## Other rules
+- A pot that's narrower at its mouth than inside its base, such as a jar, is refused in the catalogue,
+  even if it isn't ordered. So is a model that's listed twice, or a pot whose measures can't be real.
+- Order lines for the same model add up. A quantity may be 0, and an order with just its header gives
+  an empty list. A model's code has to match the catalogue's exactly, case included.
+- Cells may be separated by commas, semicolons, tabs or bars. Columns may come in any order, and their
+  names in any case. Other columns and empty rows are ignored.
+- The order of the lines in either file doesn't change the list.
+- So that nothing overflows, a measure is at most 100 m, a weight at most 1,000 tonnes, and a line's
+  quantity at most 1,000,000,000.
+- A nest's height has no limit, and the list doesn't say which pallet a nest goes on.
