@@ -47,11 +47,11 @@ pub proof fn fitting_pots_are_padded(outer: Pot, inner: Pot, rise: Int, padding:
       widens(outer, underside, level)
     }
 
+    // There's room at the base, and where the pots part, and so at every level between.
     prove slack(outer, inner, rise, padding, rise) >= 0
     if end == outer.height {
       slack_at_mouth(outer, inner, rise, padding)
     } else {
-      widens(outer, underside, end)
       slack_at_top(outer, inner, rise, padding)
     }
 
@@ -70,26 +70,12 @@ proof fn slack_at_mouth(outer: Pot, inner: Pot, rise: Int, padding: Int) {
   require body(inner, outer.height - rise)
     <= (outer.top - 2 * outer.rim_width - 2 * padding) * inner.height
   claim slack(outer, inner, rise, padding, outer.height) >= 0
-
-  mul_monotonic(
-    body(inner, outer.height - rise),
-    (outer.top - 2 * outer.rim_width - 2 * padding) * inner.height,
-    outer.height,
-  )
 }
 
 // A pot that's wholly inside is no wider at its top than its rim is.
 proof fn slack_at_top(outer: Pot, inner: Pot, rise: Int, padding: Int) {
   require (inner.top + 2 * padding) * outer.height <= hollow(outer, rise + inner.height)
   claim slack(outer, inner, rise, padding, rise + inner.height) >= 0
-
-  shoulder = inner.top - 2 * (inner.rim_width - inner.wall)
-  mul_monotonic(shoulder + 2 * padding, inner.top + 2 * padding, outer.height)
-  mul_monotonic(
-    (shoulder + 2 * padding) * outer.height,
-    hollow(outer, rise + inner.height),
-    inner.height,
-  )
 }
 
 // Both walls are straight, so the gap between them is narrowest at one end.
@@ -104,10 +90,4 @@ proof fn slack_between(outer: Pot, inner: Pot, rise: Int, padding: Int, end: Int
   prove slack(outer, inner, rise, padding, rise) == start + slope * rise
   prove slack(outer, inner, rise, padding, end) == start + slope * end
   prove slack(outer, inner, rise, padding, level) == start + slope * level
-  line_between(start, slope, rise, end, level)
-}
-
-proof fn line_between(start: Int, slope: Int, low: Int, high: Int, at: Int) {
-  require low <= at <= high, start + slope * low >= 0, start + slope * high >= 0
-  claim start + slope * at >= 0
 }

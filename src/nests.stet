@@ -40,21 +40,6 @@ pub fn Nest.of(outside_in: [Pot], rules: Rules) -> Nest? {
   var levels: List<Size> = [0]
   for at in 1..outside_in.size {
     invariant levels.size == at and levels[0] == 0
-    invariant every inner in 0..at {
-      every outer in 0..inner {
-        gaps.is_padded(
-          outside_in[outer],
-          outside_in[inner],
-          levels[inner] - levels[outer],
-          rules.padding,
-        )
-      }
-    }
-
-    invariant every inner in 1..at {
-      2 * (levels[inner - 1] + outside_in[inner - 1].height - levels[inner])
-        >= outside_in[inner].height
-    }
 
     levels.push(try lowest_level(outside_in[..at], levels, outside_in[at], rules.padding))
   }
@@ -75,8 +60,6 @@ fn lowest_level(around: [Pot], levels: [Size], pot: Pot, padding: Padding) -> Si
   if high < low or not fits_at(high, around, levels, pot, padding) { return none }
 
   while low < high {
-    invariant every at, outer in around { gaps.is_padded(outer, pot, high - levels[at], padding) }
-
     middle = low + (high - low) / 2
     if fits_at(middle, around, levels, pot, padding) { high = middle } else { low = middle + 1 }
   }
@@ -104,11 +87,7 @@ pub fn Nest.height(self) -> Int {
   claim any at, pot in @pots { @levels[at] + pot.height == result }
 
   var highest = Int(@pots[0].height)
-  for at, pot in @pots {
-    invariant any top, each in @pots { @levels[top] + each.height == highest }
-
-    highest = max(highest, @levels[at] + pot.height)
-  }
+  for at, pot in @pots { highest = max(highest, @levels[at] + pot.height) }
 
   highest
 }

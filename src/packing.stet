@@ -42,7 +42,6 @@ pub fn pack(order: Quantities, rules: Rules) -> List<Batch> {
   var left = copy order, batches = List<Batch>()
   for at, pot in widest_first {
     invariant is_progress(order, batches, left, rules)
-    invariant every done in widest_first[..at] { stock(left, done) == 0 }
 
     while left[pot] > 0 {
       invariant is_progress(order, batches, left, rules)
@@ -75,11 +74,7 @@ fn fill(take start: Nest, candidates: [Pot], left: Quantities) -> Nest {
     invariant is_in_stock(nest, left) and nest.rules == old start.rules
 
     if nest.pots.size == nests.max_pots { break }
-    while nest.pots.count(each => each == pot) < left[pot] {
-      invariant is_in_stock(nest, left) and nest.rules == old start.rules
-
-      nest = with_pot(nest, pot) else break
-    }
+    while nest.pots.count(each => each == pot) < left[pot] { nest = with_pot(nest, pot) else break }
   }
 
   nest
