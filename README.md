@@ -54,7 +54,8 @@ ordered number of each model. It's proved that a list is only printed after that
 
 **Only tested:** reading the files and options, copying each nest's models, height and weight into
 the list, the check's own counting, and all of the Python. So is the quality of the packing: that
-pots sit as low as they can, and never take more nests or floor than with the old writer.
+pots sit as low as they can, and never take more nests or floor than with the old writer at
+the same padding.
 
 An order with 1,000 models takes under a second, whatever its quantities, and one with 5,000 takes a
 few seconds.

@@ -44,12 +44,13 @@ fn read_file<T: Owned>(file: cli.File, parse: fn(Str) -> T fails orders.BadInput
 
 fn print_list(order: packing.Quantities, rules: Rules) {
   // All that's printed is the checked list for this order, packed by these rules.
+  claim never uses Stdout except [io.write_stdout]
   claim before io.write_stdout(bytes) {
     any packing.pack(packed_order, packed_by) returned batches {
       identical(packed_order, order)
         and packed_by == rules
-        and any lists.checked_list(_, listed) returned text {
-          listed == batches and bytes == text.bytes
+        and any lists.checked_list(checked_order, listed) returned text {
+          identical(checked_order, order) and listed == batches and bytes == text.bytes
         }
     }
   }
@@ -74,6 +75,8 @@ fn print_list(order: packing.Quantities, rules: Rules) {
 }
 
 fn run(options: Options) {
+  claim never uses Stdout except [print_list]
+
   catalogue = read_file(options.catalogue, text => orders.read_catalogue(text))
   order = read_file(options.order, text => orders.read_order(text, catalogue))
   print_list(order, Rules { padding: options.padding, lifting_grams: options.lift.units })
