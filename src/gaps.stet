@@ -1,5 +1,6 @@
 // What the padding is for, in terms of the space between two pots. Only claims use this module.
-// `pots.fits` looks at just the base and the rims, and the proof here shows that's enough.
+// `pots.fits` looks at just the base and the rims, and the proofs here show that it asks for
+// neither too little nor too much.
 import ./pots { Padding, Pot }
 
 // The width of the body at a level is this number divided by the pot's height.
@@ -61,9 +62,49 @@ pub proof fn fitting_pots_are_padded(outer: Pot, inner: Pot, rise: Int, padding:
   }
 }
 
+pub proof fn padded_pots_fit(outer: Pot, inner: Pot, rise: Int, padding: Padding) {
+  claim if is_padded(outer, inner, rise, padding) { pots.fits(outer, inner, rise, padding) }
+
+  if rise < outer.height and is_padded(outer, inner, rise, padding) {
+    end = min(outer.height, rise + inner.height)
+    underside = rise + inner.height - inner.rim_height
+    room_at_base(outer, inner, rise, padding)
+    room_at_mouth(outer, inner, rise, padding, end)
+    prove if underside < outer.height {
+      (inner.top + 2 * padding) * outer.height <= hollow(outer, underside)
+    }
+  }
+}
+
+// A pot that doesn't fit at one rise has no room for its padding anywhere below that.
+pub proof fn no_room_below(outer: Pot, inner: Pot, low: Int, high: Int, padding: Padding) {
+  require low <= high
+  claim if not pots.fits(outer, inner, high, padding) { not is_padded(outer, inner, low, padding) }
+
+  padded_pots_fit(outer, inner, low, padding)
+  widens(outer, low, high)
+  widens(inner, min(outer.height - high, inner.height), min(outer.height - low, inner.height))
+  body_height = inner.height - inner.rim_height
+  widens(outer, min(low + body_height, outer.height), min(high + body_height, outer.height))
+}
+
 proof fn widens(pot: Pot, low: Int, high: Int) {
   require low <= high
   claim hollow(pot, low) <= hollow(pot, high)
+}
+
+proof fn room_at_base(outer: Pot, inner: Pot, rise: Int, padding: Int) {
+  require slack(outer, inner, rise, padding, rise) >= 0
+  claim (inner.base + 2 * padding) * outer.height <= hollow(outer, rise)
+}
+
+// What has room at some level of a pot can pass through its mouth.
+proof fn room_at_mouth(outer: Pot, inner: Pot, rise: Int, padding: Int, level: Int) {
+  require level <= outer.height and slack(outer, inner, rise, padding, level) >= 0
+  claim body(inner, level - rise) <= (outer.top - 2 * outer.rim_width - 2 * padding) * inner.height
+
+  widens(outer, level, outer.height)
+  prove hollow(outer, level) * inner.height <= hollow(outer, outer.height) * inner.height
 }
 
 proof fn slack_at_mouth(outer: Pot, inner: Pot, rise: Int, padding: Int) {

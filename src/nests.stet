@@ -29,6 +29,23 @@ pub type Nest {
     2 * (@levels[at - 1] + @pots[at - 1].height - @levels[at]) >= @pots[at].height
   }
 
+  // Each pot sits as low as it can: at any lower level, it would lack padding against some pot.
+  claim every at in 1..@pots.size {
+    has_no_room_below(@levels[at], @pots[..at], @levels[..at], @pots[at], @rules.padding)
+  }
+
+spec fn has_no_room_below(
+  level: Int,
+  around: [Pot],
+  levels: [Size],
+  pot: Pot,
+  padding: Int,
+) -> Bool {
+  around.size == levels.size and every lower in 0..level {
+    any at, outer in around { not gaps.is_padded(outer, pot, lower - levels[at], padding) }
+  }
+}
+
 // Nests the pots in the order given, each as low as it will go. Returns none if that breaks a rule.
 pub fn Nest.of(outside_in: [Pot], rules: Rules) -> Nest? {
   claim if result is some(nest) { nest.pots == outside_in and nest.rules == rules }
@@ -50,6 +67,8 @@ pub fn Nest.of(outside_in: [Pot], rules: Rules) -> Nest? {
 // Finds where a pot comes to rest in the innermost of the pots `around` it. It can do that by
 // halving, because a pot that fits at one level also fits at any higher one.
 fn lowest_level(around: [Pot], levels: [Size], pot: Pot, padding: Padding) -> Size? {
+  proved require 1 <= around.size == levels.size
+  claim if result is some(level) { has_no_room_below(level, around, levels, pot, padding) }
   claim if result is some(level) {
     (every at, outer in around { gaps.is_padded(outer, pot, level - levels[at], padding) })
       and 2 * (levels[around.size - 1] + around[around.size - 1].height - level) >= pot.height
@@ -60,6 +79,8 @@ fn lowest_level(around: [Pot], levels: [Size], pot: Pot, padding: Padding) -> Si
   if high < low or not fits_at(high, around, levels, pot, padding) { return none }
 
   while low < high {
+    invariant has_no_room_below(low, around, levels, pot, padding)
+
     middle = low + (high - low) / 2
     if fits_at(middle, around, levels, pot, padding) { high = middle } else { low = middle + 1 }
   }
@@ -69,12 +90,23 @@ fn lowest_level(around: [Pot], levels: [Size], pot: Pot, padding: Padding) -> Si
 
 // A pot can stick out of a small holder and reach the wall of a larger one, so each is checked.
 fn fits_at(level: Int, around: [Pot], levels: [Size], pot: Pot, padding: Padding) -> Bool {
+  proved require around.size == levels.size
+  claim if not result { has_no_room_below(level + 1, around, levels, pot, padding) }
   claim if result {
     every at, outer in around { gaps.is_padded(outer, pot, level - levels[at], padding) }
   }
 
   for at, outer in around {
-    if not pots.fits(outer, pot, level - levels[at], padding) { return false }
+    if not pots.fits(outer, pot, level - levels[at], padding) {
+      prove every lower in 0..=level {
+        not gaps.is_padded(outer, pot, lower - levels[at], padding)
+      } by {
+        gaps.no_room_below(outer, pot, lower - levels[at], level - levels[at], padding)
+      }
+
+      return false
+    }
+
     proof gaps.fitting_pots_are_padded(outer, pot, level - levels[at], padding)
   }
 
