@@ -48,6 +48,7 @@ spec fn has_no_room_below(
 
 // Nests the pots in the order given, each as low as it will go. Returns none if that breaks a rule.
 pub fn Nest.of(outside_in: [Pot], rules: Rules) -> Nest? {
+  claim never panics
   claim if result is some(nest) { nest.pots == outside_in and nest.rules == rules }
   claim if outside_in is [pot] { (result is not none) == (pot.grams <= rules.lifting_grams) }
 
@@ -57,6 +58,7 @@ pub fn Nest.of(outside_in: [Pot], rules: Rules) -> Nest? {
   var levels: List<Size> = [0]
   for at in 1..outside_in.size {
     invariant levels.size == at and levels[0] == 0
+    invariant every level in levels { level <= at * pots.max_mm }
 
     levels.push(try lowest_level(outside_in[..at], levels, outside_in[at], rules.padding))
   }
@@ -68,6 +70,8 @@ pub fn Nest.of(outside_in: [Pot], rules: Rules) -> Nest? {
 // halving, because a pot that fits at one level also fits at any higher one.
 fn lowest_level(around: [Pot], levels: [Size], pot: Pot, padding: Padding) -> Size? {
   proved require 1 <= around.size == levels.size
+  proved require every level in levels { level <= max_pots * pots.max_mm }
+  claim never panics
   claim if result is some(level) { has_no_room_below(level, around, levels, pot, padding) }
   claim if result is some(level) {
     (every at, outer in around { gaps.is_padded(outer, pot, level - levels[at], padding) })
@@ -89,8 +93,9 @@ fn lowest_level(around: [Pot], levels: [Size], pot: Pot, padding: Padding) -> Si
 }
 
 // A pot can stick out of a small holder and reach the wall of a larger one, so each is checked.
-fn fits_at(level: Int, around: [Pot], levels: [Size], pot: Pot, padding: Padding) -> Bool {
+fn fits_at(level: Size, around: [Pot], levels: [Size], pot: Pot, padding: Padding) -> Bool {
   proved require around.size == levels.size
+  claim never panics
   claim if not result { has_no_room_below(level + 1, around, levels, pot, padding) }
   claim if result {
     every at, outer in around { gaps.is_padded(outer, pot, level - levels[at], padding) }

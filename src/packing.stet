@@ -24,6 +24,10 @@ spec fn is_in_stock(nest: Nest, left: Quantities) -> Bool {
 }
 
 pub fn pack(order: Quantities, rules: Rules) -> List<Batch> {
+  // Whatever the order, nothing overflows and the packing ends.
+  claim never panics
+  claim terminates
+
   // Every ordered pot is packed exactly once, and nothing else is.
   claim if succeeds {
     every pot: Pot { packed(result, pot) == stock(order, pot) }
@@ -46,6 +50,7 @@ pub fn pack(order: Quantities, rules: Rules) -> List<Batch> {
     while left[pot] > 0 {
       invariant is_progress(order, batches, left, rules)
       invariant every done in widest_first[..at] { stock(left, done) == 0 }
+      decreases stock(left, pot)
 
       alone = Nest.of([pot], rules) else fail TooHeavy { model: pot.model, grams: pot.grams }
       nest = fill(alone, widest_first[at..], left)
@@ -66,15 +71,24 @@ spec fn is_progress(order: Quantities, batches: [Batch], left: Quantities, rules
 
 // Adds as many of each candidate to the nest as fit and are left.
 fn fill(take start: Nest, candidates: [Pot], left: Quantities) -> Nest {
-  proved require is_in_stock(start, left)
+  proved require is_in_stock(start, left) and every pot in candidates { left.has(pot) }
+  claim never panics
   claim is_in_stock(result, left) and result.rules == old start.rules
+
+  // The pot that started the nest is still in it, so each batch leaves fewer of that pot.
+  claim every pot in (old start).pots { result.pots.count_of(pot) >= 1 }
 
   var nest = start
   for pot in candidates {
     invariant is_in_stock(nest, left) and nest.rules == old start.rules
+    invariant every kept in (old start).pots { nest.pots.count_of(kept) >= 1 }
 
     if nest.pots.size == nests.max_pots { break }
-    while nest.pots.count(each => each == pot) < left[pot] { nest = with_pot(nest, pot) else break }
+    while nest.pots.count(each => each == pot) < left[pot] {
+      decreases nests.max_pots - nest.pots.size
+
+      nest = with_pot(nest, pot) else break
+    }
   }
 
   nest
@@ -84,7 +98,7 @@ fn fill(take start: Nest, candidates: [Pot], left: Quantities) -> Nest {
 // outside, as when a flared one stands in a straight one.
 fn with_pot(nest: Nest, pot: Pot) -> Nest? {
   claim if result is some(larger) {
-    larger.rules == nest.rules and every each: Pot {
+    larger.rules == nest.rules and larger.pots.size == nest.pots.size + 1 and every each: Pot {
       larger.pots.count_of(each) == nest.pots.count_of(each) + Int(each == pot)
     }
   }
@@ -101,6 +115,7 @@ fn with_pot(nest: Nest, pot: Pot) -> Nest? {
 // Takes out the pots for as many copies of the nest as there are enough for.
 fn take_batch(edit left: Quantities, take nest: Nest) -> Batch {
   proved require is_in_stock(nest, left)
+  claim never panics
   claim result.nest == old nest
   claim every pot: Pot {
     stock(left, pot) + result.copies * result.nest.pots.count_of(pot) == stock(old left, pot)
@@ -110,8 +125,16 @@ fn take_batch(edit left: Quantities, take nest: Nest) -> Batch {
     stock(left, pot) <= stock(old left, pot) and left.has(pot) == (old left).has(pot)
   }
 
+  prove every pot in nest.pots {
+    1 <= nest.pots.count_of(pot) <= stock(left, pot)
+      and nest.pots.count(each => each == pot) == nest.pots.count_of(pot)
+  }
+
   copies = nest.pots.map(pot => left[pot] / nest.pots.count(each => each == pot)).min()
     else panic("a nest is never empty")
+  prove copies >= 1
+  prove every pot in nest.pots { copies <= left[pot] / nest.pots.count_of(pot) }
+  prove every pot in nest.pots { copies * nest.pots.count_of(pot) <= stock(left, pot) }
   for at, pot in nest.pots {
     invariant every each: Pot {
       stock(left, each) + copies * nest.pots[..at].count_of(each) == stock(old left, each)
@@ -121,6 +144,8 @@ fn take_batch(edit left: Quantities, take nest: Nest) -> Batch {
       stock(left, each) <= stock(old left, each) and left.has(each) == (old left).has(each)
     }
 
+    prove nest.pots[..at].count_of(pot) + 1 <= nest.pots.count_of(pot)
+    prove copies * nest.pots[..at].count_of(pot) + copies <= copies * nest.pots.count_of(pot)
     left[pot] -= copies
   }
 

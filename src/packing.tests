@@ -37,6 +37,13 @@ test "a huge order is packed a batch at a time" {
   expect plan([(small(), 1_000_000_001)]) == ["250000000 x SMALL SMALL SMALL SMALL", "1 x SMALL"]
 }
 
+test "the largest measures, weights and quantities are packed" {
+  huge = pot("HUGE", height: pots.max_mm, base: 21, top: pots.max_mm, grams: 250_000_000)
+  order: Quantities = Map.of_pairs([(huge, Size(1 << 56))])
+  batches = pack(order, Rules { padding: 10, lifting_grams: 1_000_000_000 })
+  expect batches.map(batch => (Int(batch.copies), batch.nest.grams())) == [(1 << 54, 1_000_000_000)]
+}
+
 test "a pot that's too heavy by itself is refused, unless none is ordered" {
   heavy = Pot { ..small(), grams: 25_001 }
   expect plan([(large(), 1), (heavy, 1)]) fails TooHeavy { model: "SMALL", grams: 25_001 }

@@ -10,6 +10,11 @@ pub type Length = Int where 1 <= it <= max_mm, "must be from 1 to 100,000 mm"
 pub type Padding = Int where 0 <= it <= max_mm, "must be from 0 to 100,000 mm"
 pub type Grams = Int where 1 <= it <= 1_000_000_000, "must be from 1 to 1,000,000,000 g"
 
+type Level = Int where 0 <= it <= max_mm
+
+// A length with the padding on both sides added or taken away.
+type Width = Int where -2 * max_mm <= it <= 3 * max_mm
+
 // The pallet format has no way to write any other character.
 const model_chars = ascii_set_where(c => c.is_letter() or c.is_digit() or "._/-".has(c))
 
@@ -45,20 +50,24 @@ Pot is csv.Csv {
 fn Pot.mouth(self) -> Int { @top - 2 * @rim_width }
 
 // The body's outside width at a level, times the pot's height, so that nothing is rounded.
-fn Pot.scaled_width(self, level: Int) -> Int {
+fn Pot.scaled_width(self, level: Level) -> Int {
   flare = @mouth() + 2 * @wall - @base
   @base * @height + flare * level
 }
 
-fn Pot.has_room_for(self, width: Int, level: Int) -> Bool {
+fn Pot.has_room_for(self, width: Width, level: Level) -> Bool {
   (width + 2 * @wall) * @height <= @scaled_width(level)
 }
 
-fn Pot.is_within(self, width: Int, level: Int) -> Bool { @scaled_width(level) <= width * @height }
+fn Pot.is_within(self, width: Width, level: Level) -> Bool {
+  @scaled_width(level) <= width * @height
+}
 
 // Says whether the padding fits when the base of `inner` is `rise` above the base of `outer`.
 // Pots never narrow toward the top, so what fits at one rise also fits at any greater one.
 pub fn fits(outer: Pot, inner: Pot, rise: Int, padding: Padding) -> Bool {
+  claim never panics
+
   if rise >= outer.height { return true }
 
   rise >= outer.wall + padding
@@ -68,7 +77,7 @@ pub fn fits(outer: Pot, inner: Pot, rise: Int, padding: Padding) -> Bool {
 }
 
 // The inner pot's own rim has to stay above the outer one's, or else fit inside the outer pot.
-fn rim_is_clear(outer: Pot, inner: Pot, rise: Int, padding: Padding) -> Bool {
+fn rim_is_clear(outer: Pot, inner: Pot, rise: Level, padding: Padding) -> Bool {
   underside = rise + inner.height - inner.rim_height
   underside >= outer.height + padding
     or outer.has_room_for(inner.top + 2 * padding, min(underside, outer.height))
