@@ -1,4 +1,5 @@
 // Writes a packing list, and checks it through the old reader.
+import ./meaning { describes_all, listed, wanted }
 import ./old_module { Entry, OldModule }
 import ./packing { Batch, Quantities }
 
@@ -10,7 +11,9 @@ pub fn checked_list(order: Quantities, batches: [Batch]) -> Text {
   // The old reader has read this very text, and found these nests and the ordered pots in it.
   claim if succeeds {
     any OldModule.read(text) returned found {
-      text == result and found == entries_for(batches) and holds_order(found, order)
+      text == result
+        and describes_all(found, batches)
+        and every model: Text { listed(found, model) == wanted(order, model) }
     }
   }
 
@@ -22,6 +25,8 @@ pub fn checked_list(order: Quantities, batches: [Batch]) -> Text {
 }
 
 fn entries_for(batches: [Batch]) -> List<Entry> {
+  claim describes_all(result, batches)
+
   batches.map(batch => Entry {
     copies: batch.copies,
     models: batch.nest.pots.map(pot => "{pot.model}"),
@@ -44,10 +49,25 @@ fn format(entries: [Entry]) -> Text {
 
 // Counts each model in the entries against the order, without relying on the packer.
 fn holds_order(entries: [Entry], order: Quantities) -> Bool {
+  claim result == every model: Text { listed(entries, model) == wanted(order, model) }
+
   var missing = Map<Text, Int>()
   for pot, quantity in order { missing.get_or_insert(pot.model, 0) += quantity }
-  for entry in entries {
-    for model in entry.models { missing.get_or_insert(model, 0) -= entry.copies }
+  for at, entry in entries {
+    invariant every model: Text {
+      (missing.get(model) else 0) == wanted(order, model) - listed(entries[..at], model)
+    }
+
+    for place, model in entry.models {
+      invariant every each: Text {
+        (missing.get(each) else 0)
+          == wanted(order, each)
+            - listed(entries[..at], each)
+            - entry.copies * entry.models[..place].count_of(each)
+      }
+
+      missing.get_or_insert(model, 0) -= entry.copies
+    }
   }
 
   missing.all((_, count) => count == 0)

@@ -62,6 +62,19 @@ test "a packing with a pot too few, too many or of the wrong model is stopped" {
   expect checked_list(wrong, batches) fails CheckFailure.misread
 }
 
+test "a list that's read with another weight, or inside out, is stopped" {
+  right = Entry { copies: 1, models: ["PLANTER", "cup_1.5/b-2"], height_mm: 300, grams: 5400 }
+  found =
+    each(right, Entry { ..right, grams: 5000 }, Entry { ..right, models: right.models.reversed() })
+  OldModule.read.answer_next([found])
+  order = order_of([(planter(), 1), (cup(), 1)])
+  if found == right {
+    expect list_for(order) succeeds
+  } else {
+    expect list_for(order) fails CheckFailure.misread
+  }
+}
+
 test "a list that's read as other nests is stopped, even with the right pots" {
   apart = Entry { copies: 2, models: ["PLANTER"], height_mm: 300, grams: 5000 }
   too_low = Entry { copies: 1, models: ["PLANTER", "PLANTER"], height_mm: 379, grams: 10_000 }
