@@ -1,5 +1,6 @@
 // Writes a packing list, and checks it through the old reader.
-import ./meaning { describes_all, listed, wanted }
+import ./meaning { describes_all, has_distinct_models, listed, spelled, wanted }
+import ./nests
 import ./old_module { Entry, OldModule }
 import ./packing { Batch, Quantities }
 
@@ -8,16 +9,25 @@ pub type CheckFailure = refused(line: Int, reason: Text) | misread
 
 // Returns the list for batches that were packed from this order.
 pub fn checked_list(order: Quantities, batches: [Batch]) -> Text {
-  // The old reader has read this very text, and found these nests and the ordered pots in it.
+  // The text spells out these nests and the ordered pots, and the old reader has found them in it.
   claim if succeeds {
     any OldModule.read(text) returned found {
       text == result
+        and text.bytes == spelled(found)
         and describes_all(found, batches)
         and every model: Text { listed(found, model) == wanted(order, model) }
     }
   }
 
+  // A right packing is only stopped if the old reader refuses the list or finds something else in
+  // it.
+  claim if fails and packing.is_packing_of(order, batches) and has_distinct_models(order) {
+    OldModule.read failed _
+      or any OldModule.read(_) returned found { not describes_all(found, batches) }
+  }
+
   entries = entries_for(batches)
+  proof meaning.lists_the_order(entries, batches, order)
   text = format(entries)
   found = OldModule.read(text) catch e { fail CheckFailure.refused(e.line, e.reason) }
   if found != entries or not holds_order(found, order) { fail CheckFailure.misread }
@@ -36,15 +46,30 @@ fn entries_for(batches: [Batch]) -> List<Entry> {
 }
 
 fn format(entries: [Entry]) -> Text {
+  proved require every entry in entries { 1 <= entry.models.size <= nests.max_pots }
+  claim result.bytes == spelled(entries)
+
   var text = "PALLET LIST\n"
-  for entry in entries {
-    nest = entry.models.join("[") + "]".repeat(entry.models.size - 1)
-    text.add("{entry.copies} x {nest} {entry.height_mm}mm {entry.grams}g\n")
+  for at, entry in entries {
+    invariant text.bytes
+      == "PALLET LIST\n".bytes + entries[..at].flat_map(done => meaning.spelled_line(done))
+
+    text.add(format_line(entry))
   }
 
-  nests = entries.sum(entry => entry.copies)
-  pots = entries.sum(entry => entry.copies * entry.models.size)
-  text + "TOTAL {nests} nests {pots} pots\n"
+  // One model's quantity fits in an Int, but the total of many models may not.
+  nest_count = entries.sum(entry => i128(entry.copies))
+  pot_count = entries.sum(entry => i128(entry.copies) * entry.models.size)
+  text + "TOTAL {nest_count} nests {pot_count} pots\n"
+}
+
+fn format_line(entry: Entry) -> Text {
+  proved require 1 <= entry.models.size <= nests.max_pots
+  claim result.bytes == meaning.spelled_line(entry)
+
+  nest = entry.models.join("[") + "]".repeat(entry.models.size - 1)
+  prove nest.bytes == meaning.bracketed(entry.models) by { cases entry.models.size }
+  "{entry.copies} x {nest} {entry.height_mm}mm {entry.grams}g\n"
 }
 
 // Counts each model in the entries against the order, without relying on the packer.

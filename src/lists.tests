@@ -28,6 +28,11 @@ test "a list has each nest's pots, height and weight" {
 
 expect list_for(order_of([])) == "PALLET LIST\nTOTAL 0 nests 0 pots\n"
 
+test "the totals may be too large for 64 bits" {
+  order = order_of(List.filled_by(1024, at => (Pot { ..planter(), model: "P{at}" }, Size(1 << 56))))
+  expect list_for(order).ends_with("TOTAL 18446744073709551616 nests 73786976294838206464 pots\n")
+}
+
 test "for one model, it writes exactly what the old writer does" {
   quantity = each(0..10)
   item = Item { model: "PLANTER", quantity, height_mm: 300, rise_mm: 80, grams: 5000 }

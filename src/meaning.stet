@@ -1,7 +1,8 @@
-// What the lines of a packing list mean. Only claims use this module.
+// What the lines of a packing list mean, and how they're spelled. Only claims use this module.
 import ./nests { Nest }
 import ./old_module { Entry }
-import ./packing { Batch, Quantities }
+import ./packing { Batch, Quantities, is_packing_of, packed, stock }
+import ./pots { Pot }
 
 // The line has this nest's models from the outside in, its weight, and its highest rim's height.
 pub spec fn describes(entry: Entry, nest: Nest) -> Bool {
@@ -27,4 +28,99 @@ pub spec fn listed(entries: [Entry], model: Text) -> Int {
 // How many pots of a model are in the order.
 pub spec fn wanted(order: Quantities, model: Text) -> Int {
   order.entry_list().sum(entry => if entry.key.model == model { entry.value } else { 0 })
+}
+
+// The whole list in the pallet format.
+pub spec fn spelled(entries: [Entry]) -> [u8] {
+  nest_count = entries.sum(entry => entry.copies)
+  pot_count = entries.sum(entry => entry.copies * entry.models.size)
+  "PALLET LIST\n".bytes
+    + entries.flat_map(entry => spelled_line(entry))
+    + "TOTAL ".bytes
+    + signed_decimal(nest_count)
+    + " nests ".bytes
+    + signed_decimal(pot_count)
+    + " pots\n".bytes
+}
+
+pub spec fn spelled_line(entry: Entry) -> [u8] {
+  "{entry.copies} x ".bytes
+    + bracketed(entry.models)
+    + " {entry.height_mm}mm {entry.grams}g\n".bytes
+}
+
+// The outermost model, and then all that's inside it in one pair of brackets.
+pub spec fn bracketed(models: [Text]) -> [u8] {
+  outer = models.first() else return []
+  if models.size == 1 { outer.bytes } else { outer.bytes + ['['] + bracketed(models[1..]) + [']'] }
+}
+
+pub spec fn has_distinct_models(order: Quantities) -> Bool {
+  every a, _ in order {
+    every b, _ in order {
+      if a.model == b.model { a == b }
+    }
+  }
+}
+
+// The packer counts pots, and the list only has their models' codes. The two counts agree.
+pub proof fn lists_the_order(entries: [Entry], batches: [Batch], order: Quantities) {
+  claim if describes_all(entries, batches)
+      and is_packing_of(order, batches)
+      and has_distinct_models(order) {
+    every model: Text { listed(entries, model) == wanted(order, model) }
+  }
+
+  if describes_all(entries, batches)
+      and is_packing_of(order, batches)
+      and has_distinct_models(order) {
+    only_ordered_pots(batches, order)
+    prove every model: Text { listed(entries, model) == wanted(order, model) } by {
+      if order.keys().first_where(pot => pot.model == model) is some(pot) {
+        listed_as_packed(entries, batches, pot)
+        wanted_as_stock(order, pot)
+      } else {
+        prove every entry in entries { entry.models.count_of(model) == 0 }
+        prove listed(entries, model) == 0
+        prove wanted(order, model) == 0
+      }
+    }
+  }
+}
+
+pub proof fn only_ordered_pots(batches: [Batch], order: Quantities) {
+  require is_packing_of(order, batches)
+  claim every batch in batches {
+    every pot in batch.nest.pots { order.has(pot) }
+  }
+
+  prove every at, batch in batches {
+    every pot in batch.nest.pots { order.has(pot) }
+  } by {
+    sum_without(batches, at, each => each.copies * each.nest.pots.count_of(pot))
+    prove packed(batches.without(at), pot) >= 0
+    prove packed(batches, pot) >= 1
+  }
+}
+
+proof fn listed_as_packed(entries: [Entry], batches: [Batch], pot: Pot) {
+  require describes_all(entries, batches)
+  require every batch in batches {
+    every each in batch.nest.pots {
+      if each.model == pot.model { each == pot }
+    }
+  }
+
+  claim listed(entries, pot.model) == packed(batches, pot)
+
+  if batches.size > 0 {
+    last = batches.size - 1
+    listed_as_packed(entries[..last], batches[..last], pot)
+    prove entries[last].models.count_of(pot.model) == batches[last].nest.pots.count_of(pot)
+  }
+}
+
+pub proof fn wanted_as_stock(order: Quantities, pot: Pot) {
+  require order.has(pot) and has_distinct_models(order)
+  claim wanted(order, pot.model) == stock(order, pot)
 }

@@ -17,7 +17,11 @@ pub spec fn packed(batches: [Batch], pot: Pot) -> Int {
   batches.sum(batch => batch.copies * batch.nest.pots.count_of(pot))
 }
 
-spec fn stock(quantities: Quantities, pot: Pot) -> Int { quantities.get(pot) else 0 }
+pub spec fn stock(quantities: Quantities, pot: Pot) -> Int { quantities.get(pot) else 0 }
+
+pub spec fn is_packing_of(order: Quantities, batches: [Batch]) -> Bool {
+  every pot: Pot { packed(batches, pot) == stock(order, pot) }
+}
 
 spec fn is_in_stock(nest: Nest, left: Quantities) -> Bool {
   every pot: Pot { nest.pots.count_of(pot) <= stock(left, pot) }
@@ -29,9 +33,7 @@ pub fn pack(order: Quantities, rules: Rules) -> List<Batch> {
   claim terminates
 
   // Every ordered pot is packed exactly once, and nothing else is.
-  claim if succeeds {
-    every pot: Pot { packed(result, pot) == stock(order, pot) }
-  }
+  claim if succeeds { is_packing_of(order, result) }
 
   claim if succeeds {
     every batch in result { batch.nest.rules == rules }
