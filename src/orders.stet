@@ -1,21 +1,59 @@
 // Reads the catalogue and the order, which are both CSV.
 import csv
+import ./meaning { wanted }
 import ./packing { Quantities }
 import ./pots { Model, Pot }
 
 pub type Catalogue = Map<Model, Pot>
 
-// This bound is far beyond any real order. It keeps a list's totals from overflowing.
-type Quantity = Int where 0 <= it <= 1_000_000_000, "must be from 0 to 1,000,000,000"
+// This bound is far beyond any real order.
+pub type Quantity = Int where 0 <= it <= 1_000_000_000, "must be from 0 to 1,000,000,000"
 
-data OrderLine { model: Model, quantity: Quantity }
+pub data OrderLine { model: Model, quantity: Quantity }
 OrderLine is csv.Csv
 
 pub data BadInput { message: Text }
 
+// The total of the order's lines that name a model.
+pub spec fn ordered(lines: [(Int, OrderLine)], model: Text) -> Int {
+  lines.sum(line => if line.1.model == model { line.1.quantity } else { 0 })
+}
+
+// The catalogue has each row's pot under its own model, and nothing else.
+pub spec fn is_catalogue_of(rows: [(Int, Pot)], catalogue: Catalogue) -> Bool {
+  (every row in rows { catalogue.get(row.1.model) == row.1 })
+    and (every model, pot in catalogue {
+      pot.model == model and any row in rows { row.1 == pot }
+    })
+}
+
+// The order has the catalogue's pots, and as many of each model as its lines add up to.
+pub spec fn is_order_of(
+  lines: [(Int, OrderLine)],
+  catalogue: Catalogue,
+  order: Quantities,
+) -> Bool {
+  (every pot, _ in order { catalogue.get(pot.model) == pot })
+    and (every model: Text { wanted(order, model) == ordered(lines, model) })
+}
+
 pub fn read_catalogue(text: Str) -> Catalogue {
+  claim if succeeds {
+    read_rows<Pot>(text) returns rows and is_catalogue_of(rows, result)
+  }
+
+  // A catalogue whose rows can be read is only refused for a model that's listed twice.
+  claim if fails and read_rows<Pot>(text) returns rows {
+    any at, row in rows {
+      any earlier in rows[..at] { earlier.1.model == row.1.model }
+    }
+  }
+
+  rows = read_rows<Pot>(text)
   var catalogue = Catalogue()
-  for (line, pot) in read_rows<Pot>(text) {
+  for at, (line, pot) in rows {
+    invariant is_catalogue_of(rows[..at], catalogue)
+
     if catalogue.has(pot.model) {
       fail BadInput { message: "{pot.model} is listed again, on line {line}" }
     }
@@ -26,20 +64,44 @@ pub fn read_catalogue(text: Str) -> Catalogue {
   catalogue
 }
 
-// Lines that name the same model add up.
-pub fn read_order(text: Str, catalogue: Catalogue) -> Quantities {
+// Lines that name the same model add up, to at most `most_of_a_model`. Only tests lower that.
+pub fn read_order(text: Str, catalogue: Catalogue, most_of_a_model: Size = 1 << 56) -> Quantities {
+  proved require every model, pot in catalogue { pot.model == model }
+  claim if succeeds {
+    read_rows<OrderLine>(text) returns lines and is_order_of(lines, catalogue, result)
+  }
+
+  // An order whose lines can be read is only refused for an unknown model, or for too many of one.
+  claim if fails and read_rows<OrderLine>(text) returns lines {
+    any line in lines {
+      not catalogue.has(line.1.model) or ordered(lines, line.1.model) > most_of_a_model
+    }
+  }
+
+  lines = read_rows<OrderLine>(text)
   var order = Quantities()
-  for (line, wanted) in read_rows<OrderLine>(text) {
-    pot = catalogue.get(wanted.model)
-      else fail BadInput { message: "{wanted.model} isn't in the catalogue, on line {line}" }
-    order.get_or_insert(pot, 0) += wanted.quantity
+  for at, (line, item) in lines {
+    invariant is_order_of(lines[..at], catalogue, order)
+    invariant every model, pot in catalogue {
+      packing.stock(order, pot) == ordered(lines[..at], model)
+    }
+
+    pot = catalogue.get(item.model)
+      else fail BadInput { message: "{item.model} isn't in the catalogue, on line {line}" }
+    edit total = order.get_or_insert(pot, 0)
+    if item.quantity > most_of_a_model - total {
+      proof total_so_far(lines, at)
+      fail BadInput { message: "there are too many of {item.model} to count, on line {line}" }
+    }
+
+    total += item.quantity
   }
 
   order
 }
 
 // Returns each row with the number of its line.
-fn read_rows<T: csv.Csv + Owned>(text: Str) -> List<(Int, T)> {
+pub fn read_rows<T: csv.Csv + Owned>(text: Str) -> List<(Int, T)> {
   var reader = open_table(text) catch e { fail BadInput { message: "{e}" } }
 
   // Without this, a one-line order with no header would pass for an empty order.
@@ -66,4 +128,15 @@ fn open_table(text: Str) -> csv.Reader {
   var reader = csv.named_reader(text, csv.guess_separator(text))
   reader.rename_columns(name => name.trim().lower_ascii())
   reader
+}
+
+// No quantity is negative, so later lines can't bring a total back under the limit.
+proof fn total_so_far(lines: [(Int, OrderLine)], at: Int) {
+  require 0 <= at < lines.size
+  claim ordered(lines[..at], lines[at].1.model) + lines[at].1.quantity
+    <= ordered(lines, lines[at].1.model)
+
+  model = lines[at].1.model
+  prove lines == lines[..at] + [lines[at]] + lines[at + 1..]
+  prove ordered(lines[at + 1..], model) >= 0
 }

@@ -31,6 +31,15 @@ test "lines for the same model add up" {
   expect order("model,quantity\n").is_empty()
 }
 
+// The real limit takes 72 million lines to reach, and used to end in a panic.
+test "lines that add up to too many of a model are refused" {
+  text = "model,quantity\nA,6\nB,10\nA,4\n"
+  expect read_order(text, catalogue(), most_of_a_model: 10).values() == [10, 10]
+  expect read_order(text + "A,1\n", catalogue(), most_of_a_model: 10) fails BadInput {
+    message: "there are too many of A to count, on line 5",
+  }
+}
+
 test "an order may come from a spreadsheet" {
   expect order("\u{feff}Quantity; Note; Model\r\n2;\"red; glazed\"; A\r\n;;\r\n\r\n1;;B")
     == ["2 A", "1 B"]
