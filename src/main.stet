@@ -5,10 +5,13 @@ import cli
 import io
 import system
 import ./lists
+import ./meaning
 import ./nests { Rules }
-import ./orders
+import ./old_module { OldModule }
+import ./orders { OrderLine }
 import ./packing
-import ./pots { Padding }
+import ./pots { Padding, Pot }
+import ./promise
 
 type Thousandths = Decimal(3)
 type Kilograms = Thousandths where 0.001 <= it <= 1_000_000, "must be from 0.001 to 1,000,000 kg"
@@ -35,9 +38,18 @@ table Exit     | code: u8 {
 data Failure { exit: Exit, message: Text }
 
 // Every cell that's used is ASCII, so other columns may be in any spreadsheet's encoding.
-fn read_file<T: Owned>(file: cli.File, parse: fn(Str) -> T fails orders.BadInput) -> T {
+fn read_text(file: cli.File) -> Text {
+  claim if succeeds {
+    any io.read(path, _) returned bytes { path == file.path() and result == bytes.utf8_lossy() }
+  }
+
   bytes = io.read(file.path()) catch e { fail Failure { exit: :bad_input, message: "{e}" } }
-  parse(bytes.utf8_lossy()) catch e {
+  bytes.utf8_lossy()
+}
+
+fn read_file<T: Owned>(file: cli.File, parse: fn(Str) -> T fails orders.BadInput) -> T {
+  text = read_text(file)
+  parse(text) catch e {
     fail Failure { exit: :bad_input, message: "{file}: {e.message}" }
   }
 }
@@ -55,11 +67,20 @@ fn print_list(order: packing.Quantities, rules: Rules) {
     }
   }
 
+  claim before io.write_stdout(bytes) {
+    any OldModule.read(text) returned entries {
+      bytes == text.bytes
+        and bytes == meaning.spelled(entries)
+        and promise.is_list_for(entries, order, rules)
+    }
+  }
+
   batches = packing.pack(order, rules) catch e {
     message = "one {e.model} weighs {e.grams} g, which is over the {rules.lifting_grams} g that may be lifted"
     fail Failure { exit: :too_heavy, message }
   }
 
+  proof promise.from_packing(batches, order, rules)
   list = lists.checked_list(order, batches) catch e {
     message = match e {
       :refused(line, reason) => "the old reader refused line {line} of the list: {reason}"
@@ -76,10 +97,27 @@ fn print_list(order: packing.Quantities, rules: Rules) {
 
 fn run(options: Options) {
   claim never uses Stdout except [print_list]
+  claim before io.write_stdout(bytes) {
+    any read_text(catalogue_file) returned catalogue_text {
+      any read_text(order_file) returned order_text {
+        any OldModule.read(text) returned entries {
+          identical(catalogue_file, options.catalogue)
+            and identical(order_file, options.order)
+            and orders.read_rows<Pot>(catalogue_text) returns rows
+            and orders.read_rows<OrderLine>(order_text) returns lines
+            and bytes == text.bytes
+            and bytes == meaning.spelled(entries)
+            and promise.is_right_list(entries, rows, lines, options.padding, options.lift.units)
+        }
+      }
+    }
+  }
 
   catalogue = read_file(options.catalogue, text => orders.read_catalogue(text))
   order = read_file(options.order, text => orders.read_order(text, catalogue))
-  print_list(order, Rules { padding: options.padding, lifting_grams: options.lift.units })
+  rules = Rules { padding: options.padding, lifting_grams: options.lift.units }
+  proof promise.from_files(catalogue, order, rules)
+  print_list(order, rules)
 }
 
 fn main() -> u8 {
