@@ -75,6 +75,17 @@ fn print_list(order: packing.Quantities, rules: Rules) {
     }
   }
 
+  // There's a list unless a pot is too heavy by itself, the old reader disagrees or the write
+  // fails.
+  claim if fails and meaning.has_distinct_models(order) {
+    (any pot, quantity in order { quantity > 0 and pot.grams > rules.lifting_grams })
+      or OldModule.read failed _
+      or (any OldModule.read(_) returned found {
+        any packing.pack(_, _) returned batches { not meaning.describes_all(found, batches) }
+      })
+      or io.write_stdout failed _
+  }
+
   batches = packing.pack(order, rules) catch e {
     message = "one {e.model} weighs {e.grams} g, which is over the {rules.lifting_grams} g that may be lifted"
     fail Failure { exit: :too_heavy, message }
@@ -97,6 +108,8 @@ fn print_list(order: packing.Quantities, rules: Rules) {
 
 fn run(options: Options) {
   claim never uses Stdout except [print_list]
+
+  // What's printed spells out a right list for the rows of these two files and for these options.
   claim before io.write_stdout(bytes) {
     any read_text(catalogue_file) returned catalogue_text {
       any read_text(order_file) returned order_text {
@@ -107,7 +120,13 @@ fn run(options: Options) {
             and orders.read_rows<OrderLine>(order_text) returns lines
             and bytes == text.bytes
             and bytes == meaning.spelled(entries)
-            and promise.is_right_list(entries, rows, lines, options.padding, options.lift.units)
+            and promise.is_right_list(
+              entries,
+              rows,
+              lines,
+              options.padding,
+              (options.lift * 1000).to_int(:down),
+            )
         }
       }
     }
@@ -121,6 +140,16 @@ fn run(options: Options) {
 }
 
 fn main() -> u8 {
+  // Apart from --help, it prints at most one list, and that's for the options on the command line.
+  claim never uses Stdout except [cli.read, cli.report, run]
+  claim io.write_stdout.calls.size <= 1
+  claim before run(given) {
+    any cli.read<Options>(_, _, _, _, _) returned options { identical(given, options) }
+  }
+
+  // It only exits with 0 once all of the list is written.
+  claim if result == 0 { io.write_stdout returned _ }
+
   options = cli.read<Options>("nestpots") catch e { return cli.report(e) }
   run(options) catch failure {
     return io.report(failure.exit.code, "nestpots: {system.unquoted_line(failure.message)}")
