@@ -57,6 +57,12 @@ fn format(entries: [Entry]) -> Text {
     text.add(format_line(entry))
   }
 
+  prove every done in 0..=entries.size {
+    -(1 << 121) <= entries[..done].sum(entry => entry.copies * entry.models.size) <= 1 << 121
+  } by {
+    sum_bounds(entries[..done], entry => entry.copies * entry.models.size, -(1 << 65), 1 << 65)
+  }
+
   // One model's quantity fits in an Int, but the total of many models may not.
   nest_count = entries.sum(entry => i128(entry.copies))
   pot_count = entries.sum(entry => i128(entry.copies) * entry.models.size)
@@ -74,9 +80,10 @@ fn format_line(entry: Entry) -> Text {
 
 // Counts each model in the entries against the order, without relying on the packer.
 fn holds_order(entries: [Entry], order: Quantities) -> Bool {
+  proved require every entry in entries { entry.models.size <= nests.max_pots }
   claim result == every model: Text { listed(entries, model) == wanted(order, model) }
 
-  var missing = Map<Text, Int>()
+  var missing = Map<Text, i128>()
   for pot, quantity in order { missing.get_or_insert(pot.model, 0) += quantity }
   for at, entry in entries {
     invariant every model: Text {

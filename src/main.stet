@@ -1,6 +1,8 @@
 // nestpots CATALOGUE ORDER --padding MM --lift KG
 //
 // Prints the packing list for an order of pots.
+must only panic explicitly
+
 import cli
 import io
 import system
