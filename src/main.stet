@@ -10,9 +10,9 @@ import ./lists
 import ./meaning
 import ./nests { Rules }
 import ./old_module { OldModule }
-import ./orders { OrderLine }
+import ./orders
 import ./packing
-import ./pots { Padding, Pot }
+import ./pots { Padding }
 import ./promise
 
 type Thousandths = Decimal(3)
@@ -49,11 +49,8 @@ fn read_text(file: cli.File) -> Text {
   bytes.utf8_lossy()
 }
 
-fn read_file<T: Owned>(file: cli.File, parse: fn(Str) -> T fails orders.BadInput) -> T {
-  text = read_text(file)
-  parse(text) catch e {
-    fail Failure { exit: :bad_input, message: "{file}: {e.message}" }
-  }
+fn bad_input(file: cli.File, problem: orders.BadInput) -> Failure {
+  Failure { exit: :bad_input, message: "{file}: {problem.message}" }
 }
 
 fn print_list(order: packing.Quantities, rules: Rules) {
@@ -111,33 +108,30 @@ fn print_list(order: packing.Quantities, rules: Rules) {
 fn run(options: Options) {
   claim never uses Stdout except [print_list]
 
+  spec grams = (options.lift * 1000).to_int(:down)
+
   // What's printed spells out a right list for the rows of these two files and for these options.
   claim before io.write_stdout(bytes) {
-    any read_text(catalogue_file) returned catalogue_text {
-      any read_text(order_file) returned order_text {
+    any read_text(catalogue_file) returned catalogue_csv {
+      any read_text(order_file) returned order_csv {
         any OldModule.read(text) returned entries {
           identical(catalogue_file, options.catalogue)
             and identical(order_file, options.order)
-            and orders.read_rows<Pot>(catalogue_text) returns rows
-            and orders.read_rows<OrderLine>(order_text) returns lines
             and bytes == text.bytes
             and bytes == meaning.spelled(entries)
-            and promise.is_right_list(
-              entries,
-              rows,
-              lines,
-              options.padding,
-              (options.lift * 1000).to_int(:down),
-            )
+            and promise.is_right_list(entries, catalogue_csv, order_csv, options.padding, grams)
         }
       }
     }
   }
 
-  catalogue = read_file(options.catalogue, text => orders.read_catalogue(text))
-  order = read_file(options.order, text => orders.read_order(text, catalogue))
+  catalogue_text = read_text(options.catalogue)
+  catalogue = orders.read_catalogue(catalogue_text) catch e { fail bad_input(options.catalogue, e) }
+  order_text = read_text(options.order)
+  order = orders.read_order(order_text, catalogue) catch e { fail bad_input(options.order, e) }
+
   rules = Rules { padding: options.padding, lifting_grams: options.lift.units }
-  proof promise.from_files(catalogue, order, rules)
+  proof promise.from_files(catalogue_text, order_text, catalogue, order, rules)
   print_list(order, rules)
 }
 

@@ -102,32 +102,78 @@ pub fn read_order(text: Str, catalogue: Catalogue, most_of_a_model: Size = 1 << 
 
 // Returns each row with the number of its line.
 pub fn read_rows<T: csv.Csv + Owned>(text: Str) -> List<(Int, T)> {
-  var reader = open_table(text) catch e { fail BadInput { message: "{e}" } }
+  read_table<T>(text) catch csv.ParseError(e) { fail BadInput { message: "{e}" } }
+}
 
-  // Without this, a one-line order with no header would pass for an empty order.
-  for column in csv.column_names<T>() {
-    if not reader.names.has(column) {
-      fail BadInput { message: "the header has no column named {column}" }
-    }
-  }
+// This finds the columns itself, since csv.named_reader would refuse a row of spaces, or two unused
+// columns that have the same name.
+fn read_table<T: csv.Csv + Owned>(text: Str) -> List<(Int, T)> {
+  names = csv.column_names<T>()
+  var reader = csv.reader(text, find_separator(text, names))
+  header = read_header(edit reader)
+  columns = names.map(name => find_column(header, name))
 
   var rows = List<(Int, T)>()
-  {
-    while reader.next() {
-      if reader.row.all(cell => cell.is_blank()) { continue }
-      rows.push((reader.line, reader.decode<T>(csv.RecordOptions { trim_cells: true })))
-    }
-  } catch e {
-    fail BadInput { message: "{e}" }
+  while next_row(edit reader) {
+    line = reader.line
+    if reader.row.size != header.size { fail csv.ParseError { line, kind: :wrong_cell_count } }
+    rows.push((line, decode_cells<T>(names, columns.map(at => copy reader.row[at]), line)))
   }
 
   rows
 }
 
-fn open_table(text: Str) -> csv.Reader {
-  var reader = csv.named_reader(text, csv.guess_separator(text))
-  reader.rename_columns(name => name.trim().lower_ascii())
-  reader
+const separators: [csv.Separator; 4] = [',', ';', '\t', '|']
+
+// The separator is the one that gives the header all of its columns. If none does, the guess only
+// serves to say what's wrong.
+fn find_separator(text: Str, names: [Text]) -> csv.Separator {
+  for separator in separators {
+    var reader = csv.reader(text, separator)
+    header = read_header(edit reader) catch _ { continue }
+    if names.all(name => header.has(name)) { return separator }
+  }
+
+  csv.guess_separator(text)
+}
+
+fn read_header(edit reader: csv.Reader) -> List<Text> {
+  if next_row(edit reader) { reader.row.map(name => name.trim().lower_ascii()) } else { [] }
+}
+
+// Moves to the next row that isn't empty, or returns false if there's none.
+fn next_row(edit reader: csv.Reader) -> Bool {
+  while reader.next() {
+    if not reader.row.all(cell => cell.is_blank()) { return true }
+  }
+
+  false
+}
+
+// Every column has to be there, or a one-line order with no header would pass for an empty order.
+fn find_column(header: [Text], name: Str) -> Size {
+  claim if succeeds { result < header.size and header[result] == name }
+
+  if header.count(each => each == name) > 1 {
+    fail BadInput { message: "the header has two columns named {name}" }
+  }
+
+  header.find_where(each => each == name)
+    else fail BadInput { message: "the header has no column named {name}" }
+}
+
+// csv only decodes text, so the cells are written out as a table with one row.
+fn decode_cells<T: csv.Csv + Owned>(names: [Text], cells: [Text], line: Int) -> T {
+  var writer = csv.Writer.for_programs(',')
+  writer.write_row(names)
+  writer.write_row(cells)
+  text = writer.take_text()
+
+  var reader = csv.named_reader(text, ',')
+  _ = reader.next()
+  reader.decode<T>(csv.RecordOptions { trim_cells: true }) catch e {
+    fail BadInput { message: "{csv.RecordError { ..e, line }}" }
+  }
 }
 
 // No quantity is negative, so later lines can't bring a total back under the limit.

@@ -1,4 +1,5 @@
-import ./samples { pot }
+import random
+import ./samples { Sketch, pot }
 
 const header = "model,height_mm,base_mm,top_mm,rim_width_mm,rim_height_mm,wall_mm,weight_g\n"
 
@@ -70,6 +71,27 @@ test "an order needs its header" {
   expect order(each("", "A,3\n")) fails BadInput { message: "the header has no column named model" }
 }
 
+test "a column that's used can't be there twice" {
+  expect order("model,quantity, Quantity\nA,1,2\n") fails BadInput {
+    message: "the header has two columns named quantity",
+  }
+}
+
+test "empty rows and unused columns are ignored, whatever their shape" {
+  expect order(" \n,\nnote,model,quantity,note\n  \nx,A,1,y\n,,,,,\n,A,2,\n") == ["3 A"]
+}
+
+test "an unused column may be full of another separator" {
+  expect order("model,quantity,a;b;c;d\nA,3,a;b;c;d\n") == ["3 A"]
+}
+
+test "a row with only a note isn't empty, and a quantity has no thousands mark" {
+  expect order("model,quantity,note\n,,urgent\n") fails BadInput { .. }
+  expect order(each("model;quantity\nA;1,000\n", "model;quantity\nA;1.000\n")) fails BadInput {
+    message: "quantity: must be a whole number, on line 2",
+  }
+}
+
 table BadLine | row: Str  | message: Str {
   unknown     | "a,1"     | "a isn't in the catalogue"
   negative    | "A,-1"    | "quantity: must be from 0 to 1,000,000,000"
@@ -83,4 +105,101 @@ test "an order with a line that's unclear is refused" {
   expect order("model,quantity\nA,1\n\n{bad.row}\n") fails BadInput {
     message: "{bad.message}, on line 4",
   }
+}
+
+// The proofs begin at the rows that read_rows returns, so these tests lay out a file in every way
+// that NOTES.md allows, and expect each row back with its own line's number.
+table Mark  | text: Str {
+  comma     | ","
+  semicolon | ";"
+  tab       | "\t"
+  bar       | "|"
+}
+
+type Note = blank | word | quoted | two_lines
+type Gap = no_gap | empty_line | empty_cells | spaces
+
+data Layout { mark: Mark, seed: u8, shouts: Bool, notes: Int, crlf: Bool, ends: Bool, gap: Gap }
+  where 0 <= notes <= 2
+
+data Styled<T> { value: T, note: Note, gap: Gap, is_spaced: Bool }
+
+fn Gap.text(self, layout: Layout, width: Int) -> Text {
+  match self {
+    :no_gap => ""
+    :empty_line => "\n"
+    :empty_cells => layout.mark.text.repeat(width - 1) + "\n"
+    :spaces => "  \n"
+  }
+}
+
+fn Note.text(self) -> Text {
+  match self {
+    :blank => ""
+    :word => "red"
+    :quoted => `"5"" deep, 7; 8|9"`
+    :two_lines => "\"red\nA,9\""
+  }
+}
+
+// Returns the file, and the line on which each row starts.
+fn laid_out(names: [Text], rows: [Styled<List<Text>>], layout: Layout) -> (Text, List<Int>) {
+  var columns = List.filled_by(names.size + layout.notes, at => at)
+  var rng = random.new(layout.seed)
+  rng.shuffle(edit columns)
+
+  headings = columns.map(at => if at < names.size { copy names[at] } else { "note" })
+  heading = headings.join(layout.mark.text)
+  var text = layout.gap.text(layout, columns.size), starts = List<Int>()
+  text.add(if layout.shouts { heading.upper_ascii() } else { heading })
+  for row in rows {
+    text.add("\n" + row.gap.text(layout, columns.size))
+    starts.push(text.count("\n") + 1)
+    space = if row.is_spaced { " " } else { "" }
+    cells = columns.map(at => {
+      if at < names.size { "{space}{row.value[at]}{space}" } else { row.note.text() }
+    })
+
+    text.add(cells.join(layout.mark.text))
+  }
+
+  if layout.ends { text.add("\n") }
+  (if layout.crlf { text.replace("\n", "\r\n") } else { text }, starts)
+}
+
+fn Styled.with_cells(self, take cells: List<Text>) -> Styled<List<Text>> {
+  Styled { value: cells, note: @note, gap: @gap, is_spaced: @is_spaced }
+}
+
+test "every line of an order is read, however it's laid out" (
+  lines: List<Styled<OrderLine>>,
+  layout: Layout,
+) {
+  rows = lines.map(line => line.with_cells(["{line.value.model}", "{line.value.quantity}"]))
+  (text, starts) = laid_out(["model", "quantity"], rows, layout)
+  found = read_rows<OrderLine>(text)
+  expect found.map(row => row.1) == lines.map(line => line.value)
+  expect found.map(row => row.0) == starts
+}
+
+test "every measure of a pot is read, however it's laid out" (
+  sketches: List<Styled<Sketch>>,
+  layout: Layout,
+) {
+  rows = sketches.map(sketch => {
+    made = sketch.value.pot("P")
+    measures: List<Int> = [
+      made.height,
+      made.base,
+      made.top,
+      made.rim_width,
+      made.rim_height,
+      made.wall,
+      made.grams,
+    ]
+    sketch.with_cells(["P"] + measures.map(measure => "{measure}"))
+  })
+
+  (text, _) = laid_out(header.trim().split(',').map(name => "{name}"), rows, layout)
+  expect read_rows<Pot>(text).map(row => row.1) == sketches.map(sketch => sketch.value.pot("P"))
 }

@@ -6,15 +6,20 @@ import ./orders { Catalogue, OrderLine, ordered }
 import ./packing { Batch, Quantities }
 import ./pots { Pot }
 
-// `rows` and `lines` are those of the catalogue's file and of the order's.
+// The list has as many of each model as the order's lines add up to, and every nest keeps the
+// rules.
 pub spec fn is_right_list(
   entries: [Entry],
-  rows: [(Int, Pot)],
-  lines: [(Int, OrderLine)],
+  catalogue_csv: Str,
+  order_csv: Str,
   padding: Int,
   lifting_grams: Int,
 ) -> Bool {
-  (every model: Text { listed(entries, model) == ordered(lines, model) })
+  opaque
+
+  orders.read_rows<Pot>(catalogue_csv) returns rows
+    and orders.read_rows<OrderLine>(order_csv) returns lines
+    and (every model: Text { listed(entries, model) == ordered(lines, model) })
     and (every entry in entries { is_right_line(entry, rows, padding, lifting_grams) })
 }
 
@@ -55,16 +60,20 @@ pub proof fn from_packing(batches: [Batch], order: Quantities, rules: Rules) {
   meaning.only_ordered_pots(batches, order)
 }
 
-pub proof fn from_files(catalogue: Catalogue, order: Quantities, rules: Rules) {
-  claim every rows: List<(Int, Pot)> {
-    every lines: List<(Int, OrderLine)> {
-      every entries: List<Entry> {
-        if orders.is_catalogue_of(rows, catalogue)
-            and orders.is_order_of(lines, catalogue, order)
-            and is_list_for(entries, order, rules) {
-          is_right_list(entries, rows, lines, rules.padding, rules.lifting_grams)
-        }
-      }
+pub proof fn from_files(
+  catalogue_csv: Str,
+  order_csv: Str,
+  catalogue: Catalogue,
+  order: Quantities,
+  rules: Rules,
+) {
+  require orders.read_rows<Pot>(catalogue_csv) returns rows
+    and orders.is_catalogue_of(rows, catalogue)
+  require orders.read_rows<OrderLine>(order_csv) returns lines
+    and orders.is_order_of(lines, catalogue, order)
+  claim every entries: List<Entry> {
+    if is_list_for(entries, order, rules) {
+      is_right_list(entries, catalogue_csv, order_csv, rules.padding, rules.lifting_grams)
     }
   }
 }
