@@ -49,6 +49,25 @@ test "the padding and the lifting weight decide what's nested" with scenarios {
   })
 }
 
+test "the options are read as they're stated, or else refused" with scenarios {
+  with_files(() => {
+    write_file("order", "model,quantity\nVASO-20,1\nVASO-20,1\n")
+    expect run_command("--lift 2.2 --padding 0 catalogue order").stdout
+      .contains("1 x VASO-20[VASO-20] 215mm 2200g")
+    expect run_command("catalogue order --padding 10 --lift 2.2").stdout
+      .contains("1 x VASO-20[VASO-20] 259mm 2200g")
+    for lift in ["2.1999", "2,2", "2kg"] {
+      expect run_command("catalogue order --padding 10 --lift {lift}")
+        == refusal(2, "--lift has to be a number with at most 3 decimal places (see --help)")
+    }
+
+    expect run_command("catalogue order --padding 10 --lift 0")
+      == refusal(2, "--lift: must be from 0.001 to 1,000,000 kg (see --help)")
+    expect run_command("catalogue order --padding 9.5 --lift 30")
+      == refusal(2, "--padding has to be an integer (see --help)")
+  })
+}
+
 test "a column that isn't used may be in Latin-1" with scenarios {
   with_files(() => {
     write_file("order", concat(["model;quantity;citt", [0xe0], "\nVASO-20;1;Forl", [0xec], "\n"]))

@@ -63,6 +63,41 @@ test "the order of the lines doesn't matter" (lines: List<(Sketch, Detail)>) {
   expect pack(order, usual) == pack(backward, usual)
 }
 
+// Packs as README.md describes, one nest at a time, from a heap of single pots.
+fn nests_one_by_one(order: Quantities, rules: Rules) -> List<List<Pot>> {
+  var heap = List<Pot>(), made = List<List<Pot>>()
+  for each, quantity in order { heap.append(List.filled(quantity, each)) }
+  heap.sort_by(each => (-each.top, -each.height, each.model[..]))
+
+  while not heap.is_empty() {
+    var inside: List<Pot> = [heap.remove(0)], passed_over = List<Pot>()
+    for each in heap {
+      tries = List.filled_by(inside.size + 1, at => inside[..at] + [each] + inside[at..])
+      if tries.last_where(tried => Nest.of(tried, rules) is not none) is some(larger) {
+        inside = copy larger
+      } else {
+        passed_over.push(each)
+      }
+    }
+
+    made.push(inside)
+    heap = passed_over
+  }
+
+  made
+}
+
+test "batches are what packing one nest at a time would give" (
+  lines: List<(Sketch, Detail)>,
+  padding: Detail,
+  spare_kilograms: Detail,
+) {
+  order = order_of(lines.first_items(6))
+  rules = Rules { padding, lifting_grams: 16_000 + 2000 * spare_kilograms }
+  expect pack(order, rules).flat_map(batch => List.filled(batch.copies, batch.nest.pots))
+    == nests_one_by_one(order, rules)
+}
+
 test "it never takes more nests or more floor than the old writer" (lines: List<(Sketch, Detail)>) {
   order = order_of(lines)
   items = order.map((each, quantity) => {
