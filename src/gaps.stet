@@ -51,7 +51,7 @@ pub proof fn fitting_pots_are_padded(outer: Pot, inner: Pot, rise: Int, padding:
     // There's room at the base, and where the pots part, and so at every level between.
     prove slack(outer, inner, rise, padding, rise) >= 0
     if end == outer.height {
-      slack_at_mouth(outer, inner, rise, padding)
+      slack_at_mouth(outer, inner, rise, padding)  // The inner pot reaches the outer one's mouth.
     } else {
       slack_at_top(outer, inner, rise, padding)
     }
@@ -82,6 +82,9 @@ pub proof fn no_room_below(outer: Pot, inner: Pot, low: Int, high: Int, padding:
   claim if not pots.fits(outer, inner, high, padding) { not is_padded(outer, inner, low, padding) }
 
   padded_pots_fit(outer, inner, low, padding)
+
+  // Higher up, the outer pot is wider, and a narrower part of the inner one is level with its
+  // mouth.
   widens(outer, low, high)
   widens(inner, min(outer.height - high, inner.height), min(outer.height - low, inner.height))
   body_height = inner.height - inner.rim_height
@@ -103,7 +106,6 @@ proof fn room_at_mouth(outer: Pot, inner: Pot, rise: Int, padding: Int, level: I
   require level <= outer.height and slack(outer, inner, rise, padding, level) >= 0
   claim body(inner, level - rise) <= (outer.top - 2 * outer.rim_width - 2 * padding) * inner.height
 
-  widens(outer, level, outer.height)
   prove hollow(outer, level) * inner.height <= hollow(outer, outer.height) * inner.height
 }
 

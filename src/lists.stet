@@ -74,7 +74,6 @@ fn format_line(entry: Entry) -> Text {
   claim result.bytes == meaning.spelled_line(entry)
 
   nest = entry.models.join("[") + "]".repeat(entry.models.size - 1)
-  prove nest.bytes == meaning.bracketed(entry.models) by { cases entry.models.size }
   "{entry.copies} x {nest} {entry.height_mm}mm {entry.grams}g\n"
 }
 

@@ -88,18 +88,10 @@ pub proof fn lists_the_order(entries: [Entry], batches: [Batch], order: Quantiti
   }
 }
 
-pub proof fn only_ordered_pots(batches: [Batch], order: Quantities) {
+proof fn only_ordered_pots(batches: [Batch], order: Quantities) {
   require is_packing_of(order, batches)
   claim every batch in batches {
     every pot in batch.nest.pots { order.has(pot) }
-  }
-
-  prove every at, batch in batches {
-    every pot in batch.nest.pots { order.has(pot) }
-  } by {
-    sum_without(batches, at, each => each.copies * each.nest.pots.count_of(pot))
-    prove packed(batches.without(at), pot) >= 0
-    prove packed(batches, pot) >= 1
   }
 }
 
@@ -120,7 +112,7 @@ proof fn listed_as_packed(entries: [Entry], batches: [Batch], pot: Pot) {
   }
 }
 
-pub proof fn wanted_as_stock(order: Quantities, pot: Pot) {
+proof fn wanted_as_stock(order: Quantities, pot: Pot) {
   require order.has(pot) and has_distinct_models(order)
   claim wanted(order, pot.model) == stock(order, pot)
 }

@@ -57,7 +57,6 @@ pub fn Nest.of(outside_in: [Pot], rules: Rules) -> Nest? {
 
   var levels: List<Size> = [0]
   for at in 1..outside_in.size {
-    invariant levels.size == at and levels[0] == 0
     invariant every level in levels { level <= at * pots.max_mm }
 
     levels.push(try lowest_level(outside_in[..at], levels, outside_in[at], rules.padding))
@@ -83,6 +82,7 @@ fn lowest_level(around: [Pot], levels: [Size], pot: Pot, padding: Padding) -> Si
   if high < low or not fits_at(high, around, levels, pot, padding) { return none }
 
   while low < high {
+    // The pot fits at `high`, and nowhere below `low`.
     invariant has_no_room_below(low, around, levels, pot, padding)
 
     middle = low + (high - low) / 2

@@ -181,8 +181,4 @@ proof fn total_so_far(lines: [(Int, OrderLine)], at: Int) {
   require 0 <= at < lines.size
   claim ordered(lines[..at], lines[at].1.model) + lines[at].1.quantity
     <= ordered(lines, lines[at].1.model)
-
-  model = lines[at].1.model
-  prove lines == lines[..at] + [lines[at]] + lines[at + 1..]
-  prove ordered(lines[at + 1..], model) >= 0
 }

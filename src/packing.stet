@@ -47,8 +47,6 @@ pub fn pack(order: Quantities, rules: Rules) -> List<Batch> {
   widest_first = order.keys().sorted_by(pot => (-pot.top, -pot.height, pot.model[..]))
   var left = copy order, batches = List<Batch>()
   for at, pot in widest_first {
-    invariant is_progress(order, batches, left, rules)
-
     while left[pot] > 0 {
       invariant is_progress(order, batches, left, rules)
       invariant every done in widest_first[..at] { stock(left, done) == 0 }

@@ -56,8 +56,6 @@ pub proof fn from_packing(batches: [Batch], order: Quantities, rules: Rules) {
       is_list_for(entries, order, rules)
     }
   }
-
-  meaning.only_ordered_pots(batches, order)
 }
 
 pub proof fn from_files(
