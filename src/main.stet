@@ -54,6 +54,8 @@ fn bad_input(file: cli.File, problem: orders.BadInput) -> Failure {
 }
 
 fn print_list(order: packing.Quantities, rules: Rules) {
+  proved require meaning.has_distinct_models(order)
+
   // All that's printed is the checked list for this order, packed by these rules.
   claim never uses Stdout except [io.write_stdout]
   claim before io.write_stdout(bytes) {
@@ -76,7 +78,7 @@ fn print_list(order: packing.Quantities, rules: Rules) {
 
   // There's a list unless a pot is too heavy by itself, the old reader disagrees or the write
   // fails.
-  claim if fails and meaning.has_distinct_models(order) {
+  claim if fails {
     (any pot, quantity in order { quantity > 0 and pot.grams > rules.lifting_grams })
       or OldModule.read failed _
       or (any OldModule.read(_) returned found {
@@ -125,6 +127,14 @@ fn run(options: Options) {
     }
   }
 
+  // It has no reasons of its own to refuse.
+  claim if fails {
+    read_text failed _
+      or orders.read_catalogue failed _
+      or orders.read_order failed _
+      or print_list failed _
+  }
+
   catalogue_text = read_text(options.catalogue)
   catalogue = orders.read_catalogue(catalogue_text) catch e { fail bad_input(options.catalogue, e) }
   order_text = read_text(options.order)
@@ -143,8 +153,8 @@ fn main() -> u8 {
     any cli.read<Options>(_, _, _, _, _) returned options { identical(given, options) }
   }
 
-  // It only exits with 0 once all of the list is written.
-  claim if result == 0 { io.write_stdout returned _ }
+  // It only exits with 0 once all of the list is written, and only with another code on a failure.
+  claim if result == 0 { io.write_stdout returned _ } else { cli.read failed _ or run failed _ }
 
   options = cli.read<Options>("nestpots") catch e { return cli.report(e) }
   run(options) catch failure {
