@@ -19,7 +19,7 @@ SPEC.md leaves these open. Each says what the program does until the owner decid
 3. No two pots in a nest touch: there's room for the straw all the way up, and underneath.
 4. No nest has more levels of brackets than the pallet format allows.
 5. No nest weighs more than I said we can lift.
-6. A nest's height on the list is the height of its highest rim.
+6. A nest's height on the list is the height of its highest rim, with each pot as low as it can go.
 7. I never get a list that the old reader refuses, or reads as something else.
 
 ## Other rules
@@ -28,8 +28,10 @@ SPEC.md leaves these open. Each says what the program does until the owner decid
 - Order lines for the same model add up. A quantity may be 0, and an order with just its header gives
   an empty list. A model's code has to match the catalogue's exactly, case included.
 - Cells may be separated by commas, semicolons, tabs or bars. Columns may come in any order, and their
-  names in any case. Other columns and empty rows are ignored.
+  names in any case. Other columns and empty rows are ignored. A file is refused if a column that's
+  used appears twice, or if a row has more or fewer cells than its header.
 - The order of the lines in either file doesn't change the list.
 - So that nothing overflows, a measure is at most 100 m, a weight at most 1,000 tonnes, and a line's
-  quantity at most 1,000,000,000.
+  quantity at most 1,000,000,000. An order whose lines add up to more than 2^56 of one model is
+  refused.
 - A nest's height has no limit, and the list doesn't say which pallet a nest goes on.

@@ -41,21 +41,38 @@ has these, in whole numbers. A pot is taken to be round, with straight sides and
 | `weight_g` | One pot's weight |
 
 ## How sure it is
-**Proved,** of the nests that are planned for any order:
-- Every ordered pot is in them exactly once, and no other pot is.
-- A pot has its padding under its base and its rim, and beside it at every millimetre of height,
-  against every pot around it. At least half of it is inside the pot that holds it.
-- No nest has more than four pots, or is over the lifting weight.
-- A nest's height is that of its highest rim.
-- The packer only refuses an order that has a pot over the lifting weight.
+The proofs begin at the rows that are read from the two files and the options that are read from the
+command line. They end at the bytes that are written out. `is_right_list` in src/promise.stet says
+what a right list is, and the claims on `run` and `main` say that nothing else is printed.
+
+**Proved,** of every list that's printed:
+- It has as many of each model as the order's lines add up to, and no other pot.
+- Each line spells out a nest of the catalogue's pots from the outside in, with the sum of their
+  weights and the height of its highest rim. The last line has the right totals.
+- A pot has the stated padding under its base and its rim, and beside it at every millimetre of
+  height, against every pot around it. At least half of it is inside the pot that holds it.
+- Each pot sits as low as it can: at any lower millimetre, it would lack that padding.
+- No nest has more than four pots, or is over the stated lifting weight.
+
+**Proved,** of every run:
+- It prints at most one list. Apart from `--help`, it only exits with 0 once that's written.
+- If the options and the rows can be read, it prints a list unless a model is listed twice or is
+  unknown, there are more than 2^56 of one, an ordered pot is too heavy by itself, the old reader
+  disagrees, or the write fails.
+- The packing ends, and never panics. None of the rest of this program's Stet code overflows or
+  indexes out of range either. That leaves out running out of memory, the libraries' own code, and
+  the Python. If the Python crashes, the run ends in a panic, with no list.
 
 **Checked on every run:** the old reader accepts the list, and finds in it the planned nests and the
 ordered number of each model. It's proved that a list is only printed after that check.
 
-**Only tested:** reading the files and options, copying each nest's models, height and weight into
-the list, the check's own counting, and all of the Python. So is the quality of the packing: that
-pots sit as low as they can, and never take more nests or floor than with the old writer at
-the same padding.
+**Only tested:**
+- Turning a file's text into rows (`read_rows`), and the command line into options. Generated files,
+  in every layout that NOTES.md allows, have to give back each of their rows.
+- The messages, and which exit code each failure has.
+- All of the Python, and that its limit on brackets is the same as ours.
+- The quality of the packing: that it nests what it can in the order described above, whatever the
+  order of the lines, and never takes more nests or floor than the old writer at the same padding.
 
 An order with 1,000 models takes under a second, whatever its quantities, and one with 5,000 takes a
 few seconds.
