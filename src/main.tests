@@ -49,6 +49,17 @@ test "the padding and the lifting weight decide what's nested" with scenarios {
   })
 }
 
+test "a nest's height leaves room for all the straw under a pot in a shallow bowl" with scenarios {
+  with_files(() => {
+    // The bowl's wall is 25 mm up under the edge of the cup's base.
+    models = "CIOTOLA-70,120,200,700,20,20,10,9000\nCOPPA,100,280,340,20,20,10,3000\n"
+    write_file("catalogue", concat([catalogue, models]))
+    write_file("order", "model,quantity\nCIOTOLA-70,1\nCOPPA,1\n")
+    expect run_command("catalogue order --padding 20 --lift 30").stdout
+      == "PALLET LIST\n1 x CIOTOLA-70[COPPA] 145mm 12000g\nTOTAL 1 nests 2 pots\n"
+  })
+}
+
 test "the options are read as they're stated, or else refused" with scenarios {
   with_files(() => {
     write_file("order", "model,quantity\nVASO-20,1\nVASO-20,1\n")

@@ -33,6 +33,29 @@ test "a rim that goes in has padding around it" {
   expect not fits(planter(), bowl, 79, padding: 10)
 }
 
+// This gains 4 mm of width for every 1 of height, from 200 mm outside and 180 mm inside at level 0.
+// So straw that fits beside its wall only half fits above or below it.
+fn shallow() -> Pot { pot("SHALLOW", height: 120, base: 200, top: 700) }
+
+test "the padding has to fit between a base and a shallow wall under it" {
+  tube = pot("TUBE", height: 200, base: 280, top: 300)  // The wall is at level 25 under its edge.
+  expect fits(shallow(), tube, 45, padding: 20)
+  expect not fits(shallow(), tube, 44, padding: 20)
+}
+
+test "the padding has to fit between a rim and a shallow wall under it" {
+  // The rim's underside is at its own level 40, and the wall is at level 80 under its edge.
+  collared = Pot { ..pot("COLLARED", height: 60, base: 100, top: 500), rim_width: 190 }
+  expect fits(shallow(), collared, 60, padding: 20)
+  expect not fits(shallow(), collared, 59, padding: 20)
+}
+
+test "the padding has to fit between a shallow wall and the rim under it" {
+  tube = pot("TUBE", height: 300, base: 380, top: 400)  // The bowl fills its mouth at level 40.
+  expect fits(tube, shallow(), 280, padding: 20)
+  expect not fits(tube, shallow(), 279, padding: 20)
+}
+
 test "the largest sizes don't overflow" {
   huge = pot("HUGE", height: max_mm, base: 21, top: max_mm)
   expect fits(huge, huge, 50_000, padding: 10)
