@@ -19,21 +19,28 @@ spec fn slack(outer: Pot, inner: Pot, rise: Int, padding: Int, level: Int) -> In
     - (body(inner, level - rise) + 2 * padding * inner.height) * outer.height
 }
 
-// At every millimetre of height that the two pots share, there's padding on both sides of the inner
-// one's body and of its rim. There's padding under its base too, and under a rim that overhangs.
-pub spec fn is_padded(outer: Pot, inner: Pot, rise: Int, padding: Int) -> Bool {
+// The inner pot is on or above the outer one's floor. At every millimetre of height that they
+// share, there's a gap on both sides of its body and of its rim. The two rims are that far apart
+// too, either across or up. With a gap of 0, this says that neither pot cuts into the other.
+spec fn is_clear(outer: Pot, inner: Pot, rise: Int, gap: Int) -> Bool {
   if rise >= outer.height { return true }
 
   underside = rise + inner.height - inner.rim_height
-  rise - outer.wall >= padding
+  rise >= outer.wall
     and (every level in rise..=min(outer.height, rise + inner.height) {
-      slack(outer, inner, rise, padding, level) >= 0
+      slack(outer, inner, rise, gap, level) >= 0
     })
     and (every level in underside..outer.height {
-      (inner.top + 2 * padding) * outer.height <= hollow(outer, level)
+      (inner.top + 2 * gap) * outer.height <= hollow(outer, level)
     })
-    and (underside - outer.height >= padding
-      or inner.top + 2 * padding <= outer.top - 2 * outer.rim_width)
+    and (underside - outer.height >= gap or inner.top + 2 * gap <= outer.top - 2 * outer.rim_width)
+}
+
+// There's padding beside the inner pot, and under every part of it: it could sink by the whole
+// padding without cutting into the outer pot anywhere.
+pub spec fn is_padded(outer: Pot, inner: Pot, rise: Int, padding: Int) -> Bool {
+  is_clear(outer, inner, rise, padding)
+    and every sunk in rise - padding..=rise { is_clear(outer, inner, sunk, 0) }
 }
 
 pub proof fn fitting_pots_are_padded(outer: Pot, inner: Pot, rise: Int, padding: Padding) {

@@ -69,7 +69,7 @@ fn body_at(shape: Pot, level: Int) -> F64 {
   F64(shape.base) * (1.0 - share) + F64(shoulder) * share
 }
 
-fn fits_by_measuring(outer: Pot, inner: Pot, rise: Int, padding: Int) -> Bool {
+fn fits_by_measuring_across(outer: Pot, inner: Pot, rise: Int, padding: Int) -> Bool {
   if rise >= outer.height { return true }
   if rise - outer.wall < padding { return false }
 
@@ -85,6 +85,36 @@ fn fits_by_measuring(outer: Pot, inner: Pot, rise: Int, padding: Int) -> Bool {
   true
 }
 
+// The level of a pot's underside, and of what's uppermost, on a circle of this width.
+fn bottom_at(shape: Pot, width: F64) -> F64 {
+  min(level_at(shape, width), F64(shape.height - shape.rim_height))
+}
+
+fn top_at(shape: Pot, width: F64) -> F64 {
+  max(level_at(shape, width + F64(2 * shape.wall)), F64(shape.wall))
+}
+
+// The level at which the body reaches a width, or its height if it never does.
+fn level_at(shape: Pot, width: F64) -> F64 {
+  (base, shoulder) = (body_at(shape, 0), body_at(shape, shape.height))
+  if width <= base { return 0.0 }
+  if width >= shoulder { return F64(shape.height) }
+  F64(shape.height) * (width - base) / (shoulder - base)
+}
+
+// Finds the rise at which the pots would touch, by measuring straight down at every millimetre of
+// width. It measures just to each side, since a surface may have a step there.
+fn rise_at_contact(outer: Pot, inner: Pot) -> F64 {
+  var rise = 0.0
+  for whole in 0..min(outer.top, inner.top) {
+    for width in [F64(whole) + 1e-9, F64(whole + 1) - 1e-9] {
+      rise = max(rise, top_at(outer, width) - bottom_at(inner, width))
+    }
+  }
+
+  rise
+}
+
 test "it agrees with measuring, and a pot that fits still fits higher up" (
   first: Sketch,
   second: Sketch,
@@ -92,8 +122,11 @@ test "it agrees with measuring, and a pot that fits still fits higher up" (
 ) {
   outer = first.pot("OUTER")
   inner = second.pot("INNER")
-  for rise in 0..=outer.height {
-    expect fits(outer, inner, rise, padding) == fits_by_measuring(outer, inner, rise, padding)
+  contact = rise_at_contact(outer, inner)
+  for rise in 0..=outer.height + padding {
+    has_straw_under = F64(rise) - contact >= F64(padding) - 1e-6
+    expect fits(outer, inner, rise, padding)
+      == (has_straw_under and fits_by_measuring_across(outer, inner, rise, padding))
     if fits(outer, inner, rise, padding) { expect fits(outer, inner, rise + 1, padding) }
   }
 }
