@@ -46,7 +46,40 @@ pub spec fn is_padded(outer: Pot, inner: Pot, rise: Int, padding: Int) -> Bool {
 pub proof fn fitting_pots_are_padded(outer: Pot, inner: Pot, rise: Int, padding: Padding) {
   claim if pots.fits(outer, inner, rise, padding) { is_padded(outer, inner, rise, padding) }
 
-  if rise < outer.height and pots.fits(outer, inner, rise, padding) {
+  if pots.fits(outer, inner, rise, padding) {
+    gap_is_everywhere(outer, inner, rise, padding)
+    prove every sunk in rise - padding..=rise { is_clear(outer, inner, sunk, 0) } by {
+      gap_stays_higher_up(outer, inner, rise - padding, sunk, 0)
+      gap_is_everywhere(outer, inner, sunk, 0)
+    }
+  }
+}
+
+pub proof fn padded_pots_fit(outer: Pot, inner: Pot, rise: Int, padding: Padding) {
+  claim if is_padded(outer, inner, rise, padding) { pots.fits(outer, inner, rise, padding) }
+
+  if is_padded(outer, inner, rise, padding) {
+    clear_pots_leave_gap(outer, inner, rise, padding)
+    clear_pots_leave_gap(outer, inner, rise - padding, 0)
+  }
+}
+
+// A pot that doesn't fit at one rise has no room for its padding anywhere below that.
+pub proof fn no_room_below(outer: Pot, inner: Pot, low: Int, high: Int, padding: Padding) {
+  require low <= high
+  claim if not pots.fits(outer, inner, high, padding) { not is_padded(outer, inner, low, padding) }
+
+  if is_padded(outer, inner, low, padding) {
+    padded_pots_fit(outer, inner, low, padding)
+    gap_stays_higher_up(outer, inner, low, high, padding)
+    gap_stays_higher_up(outer, inner, low - padding, high - padding, 0)
+  }
+}
+
+proof fn gap_is_everywhere(outer: Pot, inner: Pot, rise: Int, gap: Padding) {
+  claim if pots.leaves_gap(outer, inner, rise, gap) { is_clear(outer, inner, rise, gap) }
+
+  if rise < outer.height and pots.leaves_gap(outer, inner, rise, gap) {
     end = min(outer.height, rise + inner.height)
     underside = rise + inner.height - inner.rim_height
     prove every level in underside..=outer.height {
@@ -56,39 +89,36 @@ pub proof fn fitting_pots_are_padded(outer: Pot, inner: Pot, rise: Int, padding:
     }
 
     // There's room at the base, and where the pots part, and so at every level between.
-    prove slack(outer, inner, rise, padding, rise) >= 0
+    prove slack(outer, inner, rise, gap, rise) >= 0
     if end == outer.height {
-      slack_at_mouth(outer, inner, rise, padding)  // The inner pot reaches the outer one's mouth.
+      slack_at_mouth(outer, inner, rise, gap)  // The inner pot reaches the outer one's mouth.
     } else {
-      slack_at_top(outer, inner, rise, padding)
+      slack_at_top(outer, inner, rise, gap)
     }
 
-    prove every level in rise..=end { slack(outer, inner, rise, padding, level) >= 0 } by {
-      slack_between(outer, inner, rise, padding, end, level)
+    prove every level in rise..=end { slack(outer, inner, rise, gap, level) >= 0 } by {
+      slack_between(outer, inner, rise, gap, end, level)
     }
   }
 }
 
-pub proof fn padded_pots_fit(outer: Pot, inner: Pot, rise: Int, padding: Padding) {
-  claim if is_padded(outer, inner, rise, padding) { pots.fits(outer, inner, rise, padding) }
+proof fn clear_pots_leave_gap(outer: Pot, inner: Pot, rise: Int, gap: Padding) {
+  claim if is_clear(outer, inner, rise, gap) { pots.leaves_gap(outer, inner, rise, gap) }
 
-  if rise < outer.height and is_padded(outer, inner, rise, padding) {
+  if rise < outer.height and is_clear(outer, inner, rise, gap) {
     end = min(outer.height, rise + inner.height)
     underside = rise + inner.height - inner.rim_height
-    room_at_base(outer, inner, rise, padding)
-    room_at_mouth(outer, inner, rise, padding, end)
+    room_at_base(outer, inner, rise, gap)
+    room_at_mouth(outer, inner, rise, gap, end)
     prove if underside < outer.height {
-      (inner.top + 2 * padding) * outer.height <= hollow(outer, underside)
+      (inner.top + 2 * gap) * outer.height <= hollow(outer, underside)
     }
   }
 }
 
-// A pot that doesn't fit at one rise has no room for its padding anywhere below that.
-pub proof fn no_room_below(outer: Pot, inner: Pot, low: Int, high: Int, padding: Padding) {
+proof fn gap_stays_higher_up(outer: Pot, inner: Pot, low: Int, high: Int, gap: Padding) {
   require low <= high
-  claim if not pots.fits(outer, inner, high, padding) { not is_padded(outer, inner, low, padding) }
-
-  padded_pots_fit(outer, inner, low, padding)
+  claim if pots.leaves_gap(outer, inner, low, gap) { pots.leaves_gap(outer, inner, high, gap) }
 
   // Higher up, the outer pot is wider, and a narrower part of the inner one is level with its
   // mouth.

@@ -68,17 +68,24 @@ fn Pot.is_within(self, width: Width, level: Level) -> Bool {
 pub fn fits(outer: Pot, inner: Pot, rise: Int, padding: Padding) -> Bool {
   claim never panics
 
+  // Room beside a shallow wall leaves less above it, so the pot also has to be able to sink by the
+  // padding without cutting into the other.
+  leaves_gap(outer, inner, rise, padding) and leaves_gap(outer, inner, rise - padding, 0)
+}
+
+// The inner pot isn't below the outer one's floor, and has this gap on each side.
+pub fn leaves_gap(outer: Pot, inner: Pot, rise: Int, gap: Padding) -> Bool {
   if rise >= outer.height { return true }
 
-  rise >= outer.wall + padding
-    and outer.has_room_for(inner.base + 2 * padding, rise)
-    and inner.is_within(outer.mouth() - 2 * padding, min(outer.height - rise, inner.height))
-    and rim_is_clear(outer, inner, rise, padding)
+  rise >= outer.wall
+    and outer.has_room_for(inner.base + 2 * gap, rise)
+    and inner.is_within(outer.mouth() - 2 * gap, min(outer.height - rise, inner.height))
+    and rim_is_clear(outer, inner, rise, gap)
 }
 
 // The inner pot's own rim has to stay above the outer one's, or else fit inside the outer pot.
-fn rim_is_clear(outer: Pot, inner: Pot, rise: Level, padding: Padding) -> Bool {
+fn rim_is_clear(outer: Pot, inner: Pot, rise: Level, gap: Padding) -> Bool {
   underside = rise + inner.height - inner.rim_height
-  underside >= outer.height + padding
-    or outer.has_room_for(inner.top + 2 * padding, min(underside, outer.height))
+  underside >= outer.height + gap
+    or outer.has_room_for(inner.top + 2 * gap, min(underside, outer.height))
 }
