@@ -48,6 +48,8 @@ pub proof fn fitting_pots_are_padded(outer: Pot, inner: Pot, rise: Int, padding:
 
   if pots.fits(outer, inner, rise, padding) {
     gap_is_everywhere(outer, inner, rise, padding)
+
+    // It's clear once it has sunk all the way, and so at every level that it passes.
     prove every sunk in rise - padding..=rise { is_clear(outer, inner, sunk, 0) } by {
       gap_stays_higher_up(outer, inner, rise - padding, sunk, 0)
       gap_is_everywhere(outer, inner, sunk, 0)
@@ -59,6 +61,7 @@ pub proof fn padded_pots_fit(outer: Pot, inner: Pot, rise: Int, padding: Padding
   claim if is_padded(outer, inner, rise, padding) { pots.fits(outer, inner, rise, padding) }
 
   if is_padded(outer, inner, rise, padding) {
+    // The first gives the padding beside the pot, and the second the padding under it.
     clear_pots_leave_gap(outer, inner, rise, padding)
     clear_pots_leave_gap(outer, inner, rise - padding, 0)
   }

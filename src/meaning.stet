@@ -81,8 +81,6 @@ pub proof fn lists_the_order(entries: [Entry], batches: [Batch], order: Quantiti
         wanted_as_stock(order, pot)
       } else {
         prove every entry in entries { entry.models.count_of(model) == 0 }
-        prove listed(entries, model) == 0
-        prove wanted(order, model) == 0
       }
     }
   }
