@@ -15,13 +15,15 @@ list through that module's reader before printing it.
     1 x CILINDRO-30[VASO-20[VASO-20]] 320mm 8200g
     TOTAL 8 nests 30 pots
 
-`--padding` is the least straw between two pots, in millimetres, and `--lift` is the most that a
-nest may weigh, in kilograms. Each line has a number of identical nests, the pots in one from the
-outside in, and its height and weight.
+`--padding` is the least straw between two pots, in millimetres, measured straight across and
+straight down. Square to a sloping wall, the straw can be up to 30% thinner. `--lift` is the most
+that a nest may weigh, in kilograms. Each line has a number of identical nests, the pots in one from
+the outside in, and its height and weight.
 
 The widest pot that's left starts each nest. It takes its own model first, and then the widest
 others that fit, each as low as its padding allows. That saves floor space, but isn't always the
-best possible packing.
+best possible packing. A pot that would be less than half inside isn't nested, so with thick padding
+the list can have more nests than the old writer's.
 
 It exits with 1 if a pot is too heavy by itself, 2 for bad input, 3 if the list couldn't be written
 out, and 4 if the list failed its check.
@@ -49,8 +51,8 @@ what a right list is, and the claims on `run` and `main` say that nothing else i
 - It has as many of each model as the order's lines add up to, and no other pot.
 - Each line spells out a nest of the catalogue's pots from the outside in, with the sum of their
   weights and the height of its highest rim. The last line has the right totals.
-- A pot has the stated padding under its base and its rim, and beside it at every millimetre of
-  height, against every pot around it. At least half of it is inside the pot that holds it.
+- A pot has the stated padding beside it at every millimetre of height, and straight under its base,
+  its wall and its rim, against every pot around it. At least half of it is inside its holder.
 - Each pot sits as low as it can: at any lower millimetre, it would lack that padding.
 - No nest has more than four pots, or is over the stated lifting weight.
 
@@ -72,7 +74,8 @@ ordered number of each model. It's proved that a list is only printed after that
 - The messages, and which exit code each failure has.
 - All of the Python, and that its limit on brackets is the same as ours.
 - The quality of the packing: that it nests what it can in the order described above, whatever the
-  order of the lines, and never takes more nests or floor than the old writer at the same padding.
+  order of the lines. It takes no more nests or floor than the old writer, if that too keeps to the
+  padding and only nests a pot that's at least half inside.
 
-An order with 1,000 models takes under a second, whatever its quantities, and one with 5,000 takes a
-few seconds.
+An order with 1,000 models takes under a second, whatever its quantities, and one with 5,000 takes up
+to about ten.
