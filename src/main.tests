@@ -86,6 +86,63 @@ test "a column that isn't used may be in Latin-1" with scenarios {
   })
 }
 
+const line_break = "a cell has a line break, or a quote isn't closed"
+
+test "ditto marks in an order don't swallow its lines" with scenarios {
+  with_files(() => {
+    write_file(
+      "order",
+      """
+        model,quantity,note
+        VASO-50,1,for the terrace
+        VASO-30,1,"
+        VASO-40,2,"
+        VASO-20,1,
+
+        """,
+    )
+    expect run_command(usual) == refusal(2, "order: {line_break}, on line 3")
+  })
+}
+
+test "ditto marks in a catalogue don't give a pot another's measures" with scenarios {
+  with_files(() => {
+    write_file(
+      "catalogue",
+      """
+        model,finish,height_mm,base_mm,top_mm,rim_width_mm,rim_height_mm,wall_mm,weight_g
+        CONCA-60,natural,450,340,600,40,45,20,19000
+        VASO-50,",430,280,500,30,40,16,12500
+        VASO-20,",180,105,200,14,20,8,1100
+
+        """,
+    )
+    write_file("order", "model,quantity\nVASO-50,4\n")
+    expect run_command(usual) == refusal(2, "catalogue: {line_break}, on line 3")
+  })
+}
+
+test "a quoted cell on one line may hold separators and doubled quotes" with scenarios {
+  lines: List<Text> = [
+    "model,quantity,note",
+    `VASO-50,1,"terrace, north side"`,
+    `VASO-30,1,"the 12"" one"`,
+    `VASO-40,2,""""`,
+    "VASO-20,1,",
+  ]
+  stdout = """
+    PALLET LIST
+    1 x VASO-50[VASO-40[VASO-40[VASO-30]]] 528mm 29700g
+    1 x VASO-20 180mm 1100g
+    TOTAL 2 nests 5 pots
+
+    """
+  with_files(() => {
+    write_file("order", lines.join("\r\n") + "\r\n")
+    expect run_command(usual) == CommandResult { stdout }
+  })
+}
+
 test "a refusal says why, and prints no list" with scenarios {
   with_files(() => {
     expect run_command("catalogue order --padding 10 --lift 18.5")

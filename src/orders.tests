@@ -81,6 +81,12 @@ test "empty rows and unused columns are ignored, whatever their shape" {
   expect order(" \n,\nnote,model,quantity,note\n  \nx,A,1,y\n,,,,,\n,A,2,\n") == ["3 A"]
 }
 
+test "two ditto marks with a tab between them aren't an empty row" {
+  expect order("model\tquantity\nA\t1\n\"\t\"\n") fails BadInput {
+    message: "a row has a different number of cells than the header, on line 3",
+  }
+}
+
 test "an unused column may be full of another separator" {
   expect order("model,quantity,a;b;c;d\nA,3,a;b;c;d\n") == ["3 A"]
 }
