@@ -2,6 +2,7 @@ import random
 import ./samples { Sketch, pot }
 
 const header = "model,height_mm,base_mm,top_mm,rim_width_mm,rim_height_mm,wall_mm,weight_g\n"
+const line_break = "a cell has a line break, or a quote isn't closed"
 
 fn catalogue() -> Catalogue {
   read_catalogue(header + "A,300,200,370,25,30,12,5000\nB,100,60,100,20,20,10,1000\n")
@@ -122,7 +123,7 @@ table Mark  | text: Str {
   bar       | "|"
 }
 
-type Note = blank | word | quoted | two_lines
+type Note = blank | word | quoted
 type Gap = no_gap | empty_line | empty_cells | spaces
 
 data Layout { mark: Mark, seed: u8, shouts: Bool, notes: Int, crlf: Bool, ends: Bool, gap: Gap }
@@ -144,7 +145,6 @@ fn Note.text(self) -> Text {
     :blank => ""
     :word => "red"
     :quoted => `"5"" deep, 7; 8|9"`
-    :two_lines => "\"red\nA,9\""
   }
 }
 
@@ -208,4 +208,75 @@ test "every measure of a pot is read, however it's laid out" (
 
   (text, _) = laid_out(header.trim().split(',').map(name => "{name}"), rows, layout)
   expect read_rows<Pot>(text).map(row => row.1) == sketches.map(sketch => sketch.value.pot("P"))
+}
+
+// What a person might type in a column that isn't used, with no thought for CSV.
+table Scrawl | text: Str {
+  nothing    | ""
+  word       | "red"
+  ditto      | `"`
+  two_dittos | `""`
+  opening    | `"red`
+  inches     | `12"`
+  quoted     | `"red"`
+}
+
+test "whatever the notes say, each line is read as its own row or the file is refused" (
+  notes: List<Scrawl>,
+  notes_come_first: Bool,
+  mark: Mark,
+) {
+  var text = if notes_come_first { "note,model,quantity\n" } else { "model,quantity,note\n" }
+  var expected = List<Text>()
+  for at, note in notes {
+    text.add(if notes_come_first { "{note.text},P{at},{at}\n" } else { "P{at},{at},{note.text}\n" })
+    expected.push("line {at + 2} has {at} P{at}")
+
+    found = read_rows<OrderLine>(text.replace(",", mark.text)) catch _ { continue }
+    expect found.map(((line, item)) => "line {line} has {item.quantity} {item.model}") == expected
+  }
+}
+
+table BrokenCell | text: Str {
+  two_lines      | "\"red\nA,9\""
+  only_a_break   | "\"\n\""
+  after_quotes   | "\"5\"\"\n\n\""
+  quoted_cr      | "\"red\rglazed\""
+  bare_cr        | "red\rglazed"
+}
+
+test "a line break in any cell refuses the file, at the line where its row begins" (
+  lines: List<Styled<OrderLine>>,
+  layout: Layout,
+  broken: BrokenCell,
+  row_choice: u8,
+  column_choice: u8,
+) {
+  var names: List<Text> = ["model", "quantity", "remark"]
+  var rows = lines.map(line => line.with_cells(["{line.value.model}", "{line.value.quantity}", ""]))
+  row = Int(row_choice) % (rows.size + 1)  // The header is row 0.
+  column = Int(column_choice) % names.size
+  if row == 0 {
+    names[column] = broken.text
+  } else {
+    rows[row - 1].value[column] = broken.text
+    rows[row - 1].is_spaced = false  // A space before a quote would be another mistake.
+  }
+
+  (text, starts) = laid_out(names, rows, layout)
+  line = if row > 0 { starts[row - 1] } else if layout.gap is :no_gap { 1 } else { 2 }
+  expect read_rows<OrderLine>(text) fails BadInput { message: "{line_break}, on line {line}" }
+}
+
+test "a row that's empty but for a line break is refused too" {
+  row = each("\"\n\"", "\"\r\",", " \r ", "\r\r")
+  expect order("model,quantity\n{row}\nA,1\n") fails BadInput { message: "{line_break}, on line 2" }
+  expect order("{row}\nmodel,quantity\nA,1\n") fails BadInput { message: "{line_break}, on line 1" }
+}
+
+test "a ditto mark is reported on its own line, whatever comes after it" {
+  rest = each("", "\n", "\nB,2,\n", "\nB,2,\"red\"\n", "\r\nB,2,\"\r\nB,3,\"\r\n")
+  expect order("model,quantity,note\nA,1,\"{rest}") fails BadInput {
+    message: "{line_break}, on line 2",
+  }
 }
