@@ -15,10 +15,6 @@ SPEC.md leaves these open. Each says what the program does until the owner decid
   to a sloping wall the straw is thinner than that: about 3% at 15 degrees, and at worst 30%, at 45.
   Measuring it that way would make most nests higher.
 - **Does straw count toward the lifting weight?** No, since nothing gives its weight.
-- **May a cell run over several lines?** Yes, in quotes, as a spreadsheet writes it. So if two notes
-  are just a ditto mark (`"`), typed outside a spreadsheet, all between the marks is one note, and
-  the order lines in it are left off the list with no warning. The alternative is to refuse any cell
-  with a line break.
 - **What about jars?** A pot that's narrower at its mouth than inside its base gets the whole
   catalogue refused, even if it isn't ordered. The alternative is to let it travel by itself.
 - **Is there a limit on a nest's height?** No. Four pots can stand 2.5 times as high as one.
@@ -31,6 +27,7 @@ SPEC.md leaves these open. Each says what the program does until the owner decid
 5. No nest weighs more than I said we can lift.
 6. A nest's height on the list is the height of its highest rim, with each pot as low as it can go.
 7. I never get a list that the old reader refuses, or reads as something else.
+8. No line of either file is ever dropped, or read as part of another, without my being told.
 
 ## Other rules
 - A catalogue is refused if it lists a model twice, or has a pot whose measures can't be real, even
@@ -42,6 +39,8 @@ SPEC.md leaves these open. Each says what the program does until the owner decid
   used appears twice, or if a row has more or fewer cells than its header.
 - A file is also refused if it's in UTF-16, if its lines end in CR alone, or if any column has a
   stray quote, as in `12" pot`.
+- In a file with tabs, a quoted cell that holds a tab doesn't count as empty, since it may be two
+  ditto marks.
 - The order of the lines in either file doesn't change the list.
 - So that nothing overflows, a measure is at most 100 m, a weight at most 1,000 tonnes, and a line's
   quantity at most 1,000,000,000. An order whose lines add up to more than 2^56 of one model is

@@ -29,8 +29,12 @@ It exits with 1 if a pot is too heavy by itself, 2 for bad input, 3 if the list 
 out, and 4 if the list failed its check.
 
 ## Input
-Both files are CSV with a header. The order has the columns `model` and `quantity`. The catalogue
-has these, in whole numbers. A pot is taken to be round, with straight sides and a collar at the top.
+Both files are CSV with a header, and a row is one line. A file is refused if any cell has a line
+break (LF or CR), even in the header or in a column that isn't used. A ditto mark (`"`) opens a quoted
+cell, so it's refused too. A quoted cell on one line may hold separators and doubled quotes.
+
+The order has the columns `model` and `quantity`. The catalogue has these, in whole numbers. A pot is
+taken to be round, with straight sides and a collar at the top.
 
 | Column | Meaning |
 |-|-|
@@ -70,7 +74,8 @@ ordered number of each model. It's proved that a list is only printed after that
 
 **Only tested:**
 - Turning a file's text into rows (`read_rows`), and the command line into options. Generated files,
-  in every layout that NOTES.md allows, have to give back each of their rows.
+  in every layout that NOTES.md allows, have to give back each of their rows, and be refused if
+  a cell has a line break.
 - The messages, and which exit code each failure has.
 - All of the Python, and that its limit on brackets is the same as ours.
 - The quality of the packing: that it nests what it can in the order described above, whatever the

@@ -109,15 +109,17 @@ pub fn read_rows<T: csv.Csv + Owned>(text: Str) -> List<(Int, T)> {
 // columns that have the same name.
 fn read_table<T: csv.Csv + Owned>(text: Str) -> List<(Int, T)> {
   names = csv.column_names<T>()
-  var reader = csv.reader(text, find_separator(text, names))
-  header = read_header(edit reader)
+  lines = text.lines()
+  separator = find_separator(lines, names) else csv.guess_separator(text)
+  (header_line, header) = read_header(lines, separator)
   columns = names.map(name => find_column(header, name))
 
   var rows = List<(Int, T)>()
-  while next_row(edit reader) {
-    line = reader.line
-    if reader.row.size != header.size { fail csv.ParseError { line, kind: :wrong_cell_count } }
-    rows.push((line, decode_cells<T>(names, columns.map(at => copy reader.row[at]), line)))
+  for at in header_line..lines.size {
+    line = at + 1
+    cells = split_row(lines[at], line, separator) else continue
+    if cells.size != header.size { fail csv.ParseError { line, kind: :wrong_cell_count } }
+    rows.push((line, decode_cells<T>(names, columns.map(column => copy cells[column]), line)))
   }
 
   rows
@@ -125,29 +127,46 @@ fn read_table<T: csv.Csv + Owned>(text: Str) -> List<(Int, T)> {
 
 const separators: [csv.Separator; 4] = [',', ';', '\t', '|']
 
-// The separator is the one that gives the header all of its columns. If none does, the guess only
+// The separator is the one that gives the header all of its columns. If none does, a guess only
 // serves to say what's wrong.
-fn find_separator(text: Str, names: [Text]) -> csv.Separator {
+fn find_separator(lines: [Str], names: [Text]) -> csv.Separator? {
   for separator in separators {
-    var reader = csv.reader(text, separator)
-    header = read_header(edit reader) catch _ { continue }
+    // A line break isn't caught here, since no other separator would mend it.
+    (_, header) = read_header(lines, separator) catch csv.ParseError(_) { continue }
     if names.all(name => header.has(name)) { return separator }
   }
 
-  csv.guess_separator(text)
+  none
 }
 
-fn read_header(edit reader: csv.Reader) -> List<Text> {
-  if next_row(edit reader) { reader.row.map(name => name.trim().lower_ascii()) } else { [] }
-}
-
-// Moves to the next row that isn't empty, or returns false if there's none.
-fn next_row(edit reader: csv.Reader) -> Bool {
-  while reader.next() {
-    if not reader.row.all(cell => cell.is_blank()) { return true }
+// Returns the first row that isn't empty, with the number of its line.
+fn read_header(lines: [Str], separator: csv.Separator) -> (Size, List<Text>) {
+  for at, text in lines {
+    cells = split_row(text, at + 1, separator) else continue
+    return (at + 1, cells.map(name => name.trim().lower_ascii()))
   }
 
-  false
+  (lines.size, [])
+}
+
+// Returns one line's cells, or none if its row is empty. csv is only given a line at a time, so
+// that a quote, such as a ditto mark, can't take in the lines after it.
+fn split_row(text: Str, line: Size, separator: csv.Separator) -> List<Text>? {
+  if text.has('\r') { fail broken_row(line) }
+
+  var reader = csv.reader_with_blank_lines(text, separator)
+  _ = reader.next() catch e {
+    if e.kind is :unclosed_quote { fail broken_row(line) }
+    fail csv.ParseError { ..e, line }
+  }
+
+  // Two ditto marks with a tab between them look like one blank cell.
+  if reader.row.all(cell => cell.is_blank() and not cell.has(separator)) { return none }
+  copy reader.row
+}
+
+fn broken_row(line: Int) -> BadInput {
+  BadInput { message: "a cell has a line break, or a quote isn't closed, on line {line}" }
 }
 
 // Every column has to be there, or a one-line order with no header would pass for an empty order.
