@@ -1,23 +1,7 @@
 # Notes
 
 ## Open questions
-SPEC.md leaves these open. Each says what the program does until the owner decides.
-
-- **How deep is "a few levels"?** Three levels of brackets, so a nest has at most four pots.
-- **How far in is "inside"?** A tapered pot rides up on straw until its padding fits, so almost any
-  pot could perch in another's mouth. At least half its height has to be below its holder's rim.
-  That can cost a lot: 100 of the example's VASO-20 make 25 nests with 12 mm of padding, and travel
-  singly with 13 mm. The old writer has no such rule. Should it be waived for identical pots?
-- **May pots stand side by side in a large one?** No. A pot holds one pot, which may hold another.
-- **What if one pot alone is over the lifting weight?** It can be neither listed nor left out, so
-  the whole order is refused.
-- **Which way is padding measured?** Straight across beside a pot, and straight down under it. Square
-  to a sloping wall the straw is thinner than that: about 3% at 15 degrees, and at worst 30%, at 45.
-  Measuring it that way would make most nests higher.
-- **Does straw count toward the lifting weight?** No, since nothing gives its weight.
-- **What about jars?** A pot that's narrower at its mouth than inside its base gets the whole
-  catalogue refused, even if it isn't ordered. The alternative is to let it travel by itself.
-- **Is there a limit on a nest's height?** No. Four pots can stand 2.5 times as high as one.
+None.
 
 ## Rules that must always hold
 1. Every pot that I ordered is on the list exactly once, and no other pot is.
@@ -28,10 +12,19 @@ SPEC.md leaves these open. Each says what the program does until the owner decid
 6. A nest's height on the list is the height of its highest rim, with each pot as low as it can go.
 7. I never get a list that the old reader refuses, or reads as something else.
 8. No line of either file is ever dropped, or read as part of another, without my being told.
+9. A jar is always alone in its nest.
+10. Every nested pot is at least half inside its holder, or a quarter inside a holder of its own
+    model.
 
 ## Other rules
-- A catalogue is refused if it lists a model twice, or has a pot whose measures can't be real, even
-  one that isn't ordered.
+- A pot holds one pot, which may hold another, up to four in all. None stand side by side.
+- Straw has no weight, and a nest's height has no limit.
+- A jar is a pot whose mouth is narrower than the inside of its base. It's listed as a nest of one, in
+  its place by its rim's width.
+- Only the same model code counts as a pot's own model, even if another has the same measures.
+  Exactly a quarter inside, or exactly half, will do.
+- A catalogue is refused if it lists a model twice, or has a pot whose measures can't be real, such
+  as one with no mouth, even if it isn't ordered.
 - Order lines for the same model add up. A quantity may be 0, and an order with just its header gives
   an empty list. A model's code has to match the catalogue's exactly, case included.
 - Cells may be separated by commas, semicolons, tabs or bars. Columns may come in any order, and their
