@@ -25,6 +25,9 @@ others that fit, each as low as its padding allows. That saves floor space, but 
 best possible packing. A pot that would be less than half inside isn't nested, so with thick padding
 the list can have more nests than the old writer's.
 
+A jar, whose mouth is narrower than the inside of its base, always travels by itself, since the
+catalogue doesn't give its belly.
+
 It exits with 1 if a pot is too heavy by itself, 2 for bad input, 3 if the list couldn't be written
 out, and 4 if the list failed its check.
 
@@ -33,8 +36,8 @@ Both files are CSV with a header, and a row is one line. A file is refused if an
 break (LF or CR), even in the header or in a column that isn't used. A ditto mark (`"`) opens a quoted
 cell, so it's refused too. A quoted cell on one line may hold separators and doubled quotes.
 
-The order has the columns `model` and `quantity`. The catalogue has these, in whole numbers. A pot is
-taken to be round, with straight sides and a collar at the top.
+The order has the columns `model` and `quantity`. The catalogue has these, in whole numbers. Any pot
+but a jar is taken to be round, with straight sides and a collar at the top.
 
 | Column | Meaning |
 |-|-|
@@ -57,6 +60,7 @@ what a right list is, and the claims on `run` and `main` say that nothing else i
   weights and the height of its highest rim. The last line has the right totals.
 - A pot has the stated padding beside it at every millimetre of height, and straight under its base,
   its wall and its rim, against every pot around it. At least half of it is inside its holder.
+- A jar is alone in its nest.
 - Each pot sits as low as it can: at any lower millimetre, it would lack that padding.
 - No nest has more than four pots, or is over the stated lifting weight.
 

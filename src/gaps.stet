@@ -3,6 +3,9 @@
 // neither too little nor too much.
 import ./pots { Padding, Pot }
 
+// The proofs rely on a pot never narrowing toward its top.
+pub type Planter = Pot where not it.is_jar()
+
 // The width of the body at a level is this number divided by the pot's height.
 spec fn body(pot: Pot, level: Int) -> Int {
   shoulder = pot.top - 2 * (pot.rim_width - pot.wall)
@@ -43,7 +46,7 @@ pub spec fn is_padded(outer: Pot, inner: Pot, rise: Int, padding: Int) -> Bool {
     and every sunk in rise - padding..=rise { is_clear(outer, inner, sunk, 0) }
 }
 
-pub proof fn fitting_pots_are_padded(outer: Pot, inner: Pot, rise: Int, padding: Padding) {
+pub proof fn fitting_pots_are_padded(outer: Planter, inner: Planter, rise: Int, padding: Padding) {
   claim if pots.fits(outer, inner, rise, padding) { is_padded(outer, inner, rise, padding) }
 
   if pots.fits(outer, inner, rise, padding) {
@@ -57,7 +60,7 @@ pub proof fn fitting_pots_are_padded(outer: Pot, inner: Pot, rise: Int, padding:
   }
 }
 
-pub proof fn padded_pots_fit(outer: Pot, inner: Pot, rise: Int, padding: Padding) {
+pub proof fn padded_pots_fit(outer: Planter, inner: Planter, rise: Int, padding: Padding) {
   claim if is_padded(outer, inner, rise, padding) { pots.fits(outer, inner, rise, padding) }
 
   if is_padded(outer, inner, rise, padding) {
@@ -68,7 +71,7 @@ pub proof fn padded_pots_fit(outer: Pot, inner: Pot, rise: Int, padding: Padding
 }
 
 // A pot that doesn't fit at one rise has no room for its padding anywhere below that.
-pub proof fn no_room_below(outer: Pot, inner: Pot, low: Int, high: Int, padding: Padding) {
+pub proof fn no_room_below(outer: Planter, inner: Planter, low: Int, high: Int, padding: Padding) {
   require low <= high
   claim if not pots.fits(outer, inner, high, padding) { not is_padded(outer, inner, low, padding) }
 
@@ -79,7 +82,7 @@ pub proof fn no_room_below(outer: Pot, inner: Pot, low: Int, high: Int, padding:
   }
 }
 
-proof fn gap_is_everywhere(outer: Pot, inner: Pot, rise: Int, gap: Padding) {
+proof fn gap_is_everywhere(outer: Planter, inner: Planter, rise: Int, gap: Padding) {
   claim if pots.leaves_gap(outer, inner, rise, gap) { is_clear(outer, inner, rise, gap) }
 
   if rise < outer.height and pots.leaves_gap(outer, inner, rise, gap) {
@@ -105,7 +108,7 @@ proof fn gap_is_everywhere(outer: Pot, inner: Pot, rise: Int, gap: Padding) {
   }
 }
 
-proof fn clear_pots_leave_gap(outer: Pot, inner: Pot, rise: Int, gap: Padding) {
+proof fn clear_pots_leave_gap(outer: Planter, inner: Planter, rise: Int, gap: Padding) {
   claim if is_clear(outer, inner, rise, gap) { pots.leaves_gap(outer, inner, rise, gap) }
 
   if rise < outer.height and is_clear(outer, inner, rise, gap) {
@@ -119,7 +122,7 @@ proof fn clear_pots_leave_gap(outer: Pot, inner: Pot, rise: Int, gap: Padding) {
   }
 }
 
-proof fn gap_stays_higher_up(outer: Pot, inner: Pot, low: Int, high: Int, gap: Padding) {
+proof fn gap_stays_higher_up(outer: Planter, inner: Planter, low: Int, high: Int, gap: Padding) {
   require low <= high
   claim if pots.leaves_gap(outer, inner, low, gap) { pots.leaves_gap(outer, inner, high, gap) }
 
@@ -131,7 +134,7 @@ proof fn gap_stays_higher_up(outer: Pot, inner: Pot, low: Int, high: Int, gap: P
   widens(outer, min(low + body_height, outer.height), min(high + body_height, outer.height))
 }
 
-proof fn widens(pot: Pot, low: Int, high: Int) {
+proof fn widens(pot: Planter, low: Int, high: Int) {
   require low <= high
   claim hollow(pot, low) <= hollow(pot, high)
 }
@@ -142,7 +145,7 @@ proof fn room_at_base(outer: Pot, inner: Pot, rise: Int, padding: Int) {
 }
 
 // What has room at some level of a pot can pass through its mouth.
-proof fn room_at_mouth(outer: Pot, inner: Pot, rise: Int, padding: Int, level: Int) {
+proof fn room_at_mouth(outer: Planter, inner: Planter, rise: Int, padding: Int, level: Int) {
   require level <= outer.height and slack(outer, inner, rise, padding, level) >= 0
   claim body(inner, level - rise) <= (outer.top - 2 * outer.rim_width - 2 * padding) * inner.height
 

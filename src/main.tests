@@ -60,6 +60,45 @@ test "a nest's height leaves room for all the straw under a pot in a shallow bow
   })
 }
 
+const columns = "model,height_mm,base_mm,top_mm,rim_width_mm,rim_height_mm,wall_mm,weight_g\n"
+
+test "a jar travels by itself, unless it's too heavy" with scenarios {
+  models = """
+    CONCA-60,450,340,600,40,45,20,19000
+    VASO-20,180,105,200,14,20,8,1100
+    ORCIO-35,350,240,220,20,25,12,6500
+    ORCIO-90,900,400,380,40,45,25,62000
+
+    """
+  stdout = """
+    PALLET LIST
+    1 x CONCA-60[VASO-20[VASO-20[VASO-20]]] 450mm 22300g
+    2 x ORCIO-35 350mm 6500g
+    1 x VASO-20[VASO-20] 259mm 2200g
+    TOTAL 4 nests 8 pots
+
+    """
+  with_files(() => {
+    write_file("catalogue", columns + models)
+    write_file("order", "model,quantity\nCONCA-60,1\nORCIO-35,2\nVASO-20,5\n")
+    expect run_command(usual) == CommandResult { stdout }
+
+    write_file("order", "model,quantity\nORCIO-90,1\n")
+    expect run_command(usual)
+      == refusal(1, "one ORCIO-90 weighs 62000 g, which is over the 30000 g that may be lifted")
+  })
+}
+
+test "a pot with no mouth refuses the catalogue, even if it isn't ordered" with scenarios {
+  models = "VASO-20,180,105,200,14,20,8,1100\nTAPPO-10,200,150,100,50,20,10,1500\n"
+  with_files(() => {
+    write_file("catalogue", columns + models)
+    write_file("order", "model,quantity\nVASO-20,1\n")
+    expect run_command(usual)
+      == refusal(2, "catalogue: the rim is too wide to leave a mouth, on line 3")
+  })
+}
+
 test "the options are read as they're stated, or else refused" with scenarios {
   with_files(() => {
     write_file("order", "model,quantity\nVASO-20,1\nVASO-20,1\n")

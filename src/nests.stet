@@ -17,6 +17,11 @@ pub type Nest {
   claim @levels.size == @pots.size and @levels[0] == 0
   claim @pots.sum(pot => pot.grams) <= @rules.lifting_grams
 
+  // A jar, whose mouth is narrower than the inside of its base, is alone.
+  claim every pot in @pots {
+    if pot.top - 2 * pot.rim_width < pot.base - 2 * pot.wall { @pots.size == 1 }
+  }
+
   // A pot has padding against every pot around it, and not just the one that holds it.
   claim every inner in 0..@pots.size {
     every outer in 0..inner {
@@ -54,6 +59,7 @@ pub fn Nest.of(outside_in: [Pot], rules: Rules) -> Nest? {
 
   if not (1 <= outside_in.size <= max_pots) { return none }
   if outside_in.sum(pot => pot.grams) > rules.lifting_grams { return none }
+  if outside_in.size > 1 and outside_in.any(pot => pot.is_jar()) { return none }
 
   var levels: List<Size> = [0]
   for at in 1..outside_in.size {
@@ -69,6 +75,7 @@ pub fn Nest.of(outside_in: [Pot], rules: Rules) -> Nest? {
 // halving, because a pot that fits at one level also fits at any higher one.
 fn lowest_level(around: [Pot], levels: [Size], pot: Pot, padding: Padding) -> Size? {
   proved require 1 <= around.size == levels.size
+  proved require not pot.is_jar() and every outer in around { not outer.is_jar() }
   proved require every level in levels { level <= max_pots * pots.max_mm }
   claim never panics
   claim if result is some(level) { has_no_room_below(level, around, levels, pot, padding) }
@@ -95,6 +102,7 @@ fn lowest_level(around: [Pot], levels: [Size], pot: Pot, padding: Padding) -> Si
 // A pot can stick out of a small holder and reach the wall of a larger one, so each is checked.
 fn fits_at(level: Size, around: [Pot], levels: [Size], pot: Pot, padding: Padding) -> Bool {
   proved require around.size == levels.size
+  proved require not pot.is_jar() and every outer in around { not outer.is_jar() }
   claim never panics
   claim if not result { has_no_room_below(level + 1, around, levels, pot, padding) }
   claim if result {

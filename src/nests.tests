@@ -32,6 +32,17 @@ test "at least half of a pot has to be inside" {
   expect Nest.of([planter(), pot("TUBE", height: 441, base: 200, top: 220)], usual) is none
 }
 
+test "a jar neither holds a pot nor goes in one, but a straight pot does both" {
+  small = pot("SMALL", height: 100, base: 60, top: 100)
+  straight = pot("STRAIGHT", height: 200, base: 160, top: 180)  // It's 140 mm wide all the way up.
+  expect Nest.of([planter(), straight, small], usual) is not none
+
+  jar = Pot { ..straight, top: 179 }
+  expect nest_of([jar]).height() == 200
+  expect Nest.of([planter(), jar], usual) is none
+  expect Nest.of([jar, small], usual) is none
+}
+
 test "a pot that fits its holder may still hit the pot around that" {
   tube = pot("TUBE", height: 600, base: 260, top: 280)
   cup = pot("CUP", height: 150, base: 120, top: 220)

@@ -54,12 +54,17 @@ table BadPot | row: Str                   | message: Str {
   solid      | "B,100,20,100,20,20,10,1"  | "the wall is too thick to leave any room inside"
   thin_rim   | "B,100,60,100,9,20,10,1"   | "the rim is narrower than the wall"
   high_rim   | "B,100,60,100,20,101,10,1" | "the rim is higher than the pot"
-  narrowing  | "B,100,60,79,20,20,10,1"   | "the pot is narrower at its mouth than at its base"
+  no_mouth   | "B,100,60,40,20,20,10,1"   | "the rim is too wide to leave a mouth"
+  overlapped | "B,100,60,39,20,20,10,1"   | "the rim is too wide to leave a mouth"
 }
 
 test "a catalogue with an impossible pot is refused" {
   bad = each(BadPot.all)
   expect read_catalogue(header + bad.row) fails BadInput { message: "{bad.message}, on line 2" }
+}
+
+test "a catalogue may have a jar, however small its mouth" {
+  expect read_catalogue(header + "B,100,60,{each(41, 79)},20,20,10,1")["B"].is_jar()
 }
 
 test "a catalogue can't list a model twice" {

@@ -63,6 +63,27 @@ test "the order of the lines doesn't matter" (lines: List<(Sketch, Detail)>) {
   expect pack(order, usual) == pack(backward, usual)
 }
 
+test "jars travel singly, in their place by width, and change no other nest" (
+  lines: List<(Sketch, Detail)>,
+  jars: List<(Sketch, Detail)>,
+) {
+  var order = order_of(lines), singles = List<(Int, List<Pot>)>()
+  without_jars = pack(order, usual)
+  for at, (sketch, quantity) in jars {
+    jar = sketch.jar("J{at}")
+    order[jar] = quantity
+    if quantity > 0 { singles.push((quantity, [jar])) }
+  }
+
+  batches = pack(order, usual)
+  expect batches.filter(batch => not has_jar(batch)) == without_jars
+  expect batches.filter(batch => has_jar(batch)).map(batch => (Int(batch.copies), batch.nest.pots))
+    == singles.sorted_by(((_, alone)) => (-alone[0].top, -alone[0].height, alone[0].model[..]))
+  expect batches.map(batch => -widest(batch.nest)).is_sorted()
+}
+
+fn has_jar(batch: Batch) -> Bool { batch.nest.pots.any(each => each.model.starts_with("J")) }
+
 // Packs as README.md describes, one nest at a time, from a heap of single pots.
 fn nests_one_by_one(order: Quantities, rules: Rules) -> List<List<Pot>> {
   var heap = List<Pot>(), made = List<List<Pot>>()

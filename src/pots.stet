@@ -35,7 +35,7 @@ pub data Pot {
   where wall < height and 2 * wall < base, "the wall is too thick to leave any room inside",
     wall <= rim_width, "the rim is narrower than the wall",
     rim_height <= height, "the rim is higher than the pot",
-    base - 2 * wall <= top - 2 * rim_width, "the pot is narrower at its mouth than at its base"
+    2 * rim_width < top, "the rim is too wide to leave a mouth"
 
 Pot is csv.Csv {
   height as "height_mm",
@@ -48,6 +48,10 @@ Pot is csv.Csv {
 }
 
 fn Pot.mouth(self) -> Int { @top - 2 * @rim_width }
+
+// The catalogue doesn't give a jar's belly, so there's no telling what it fits in or what fits in
+// it.
+pub fn Pot.is_jar(self) -> Bool { @mouth() < @base - 2 * @wall }
 
 // The body's outside width at a level, times the pot's height, so that nothing is rounded.
 fn Pot.scaled_width(self, level: Level) -> Int {
@@ -64,8 +68,9 @@ fn Pot.is_within(self, width: Width, level: Level) -> Bool {
 }
 
 // Says whether the padding fits when the base of `inner` is `rise` above the base of `outer`.
-// Pots never narrow toward the top, so what fits at one rise also fits at any greater one.
+// Only a jar narrows toward the top, so what fits at one rise also fits at any greater one.
 pub fn fits(outer: Pot, inner: Pot, rise: Int, padding: Padding) -> Bool {
+  proved require not outer.is_jar() and not inner.is_jar()
   claim never panics
 
   // Room beside a shallow wall leaves less above it, so the pot also has to be able to sink by the

@@ -34,3 +34,9 @@ pub fn Sketch.pot(self, model: Model) -> Pot {
     grams: 1000 + 1000 * @kilograms,
   }
 }
+
+// The same pot with a base that's wider inside than its mouth, by as little as 1 mm.
+pub fn Sketch.jar(self, model: Model) -> Pot {
+  open = @pot(model)
+  Pot { ..open, base: open.top - 2 * @overhang + 1 + 10 * @floor }
+}

@@ -32,6 +32,12 @@ def tube():
     return rng.randint(300, 600), 280, 300, 20, 25, 10, 1000
 
 
+def jar():
+    """These would nest if their mouths didn't make them jars."""
+    base = rng.randint(120, 700)
+    return rng.randint(80, 600), base, base + 19, 20, 25, 10, 1000
+
+
 def pack_and_audit(make_pot, most):
     pots = {f"P{number}": make_pot() for number in range(MODELS)}
     order = Counter({model: rng.randint(1, most) for model in pots})
@@ -62,3 +68,4 @@ def pack_and_audit(make_pot, most):
 assert pack_and_audit(varied_pot, most=5) < 0.5
 assert pack_and_audit(varied_pot, most=1_000_000_000) < 0.5
 assert pack_and_audit(tube, most=5) == 1
+assert pack_and_audit(jar, most=5) == 1
