@@ -22,8 +22,8 @@ the outside in, and its height and weight.
 
 The widest pot that's left starts each nest. It takes its own model first, and then the widest
 others that fit, each as low as its padding allows. That saves floor space, but isn't always the
-best possible packing. A pot that would be less than half inside isn't nested, so with thick padding
-the list can have more nests than the old writer's.
+best possible packing. A pot has to be at least half inside its holder, or a quarter inside one of its
+own model, so with thick padding the list can have more nests than the old writer's.
 
 A jar, whose mouth is narrower than the inside of its base, always travels by itself, since the
 catalogue doesn't give its belly.
@@ -59,7 +59,8 @@ what a right list is, and the claims on `run` and `main` say that nothing else i
 - Each line spells out a nest of the catalogue's pots from the outside in, with the sum of their
   weights and the height of its highest rim. The last line has the right totals.
 - A pot has the stated padding beside it at every millimetre of height, and straight under its base,
-  its wall and its rim, against every pot around it. At least half of it is inside its holder.
+  its wall and its rim, against every pot around it.
+- At least half of a pot is below its holder's rim, or a quarter if they have the same model code.
 - A jar is alone in its nest.
 - Each pot sits as low as it can: at any lower millimetre, it would lack that padding.
 - No nest has more than four pots, or is over the stated lifting weight.
@@ -84,7 +85,7 @@ ordered number of each model. It's proved that a list is only printed after that
 - All of the Python, and that its limit on brackets is the same as ours.
 - The quality of the packing: that it nests what it can in the order described above, whatever the
   order of the lines. It takes no more nests or floor than the old writer, if that too keeps to the
-  padding and only nests a pot that's at least half inside.
+  padding and only nests a pot that's at least a quarter inside.
 
 An order with 1,000 models takes under a second, whatever its quantities, and one with 5,000 takes up
 to about ten.

@@ -99,6 +99,48 @@ test "a pot with no mouth refuses the catalogue, even if it isn't ordered" with 
   })
 }
 
+test "identical pots need only be a quarter inside" with scenarios {
+  with_files(() => {
+    write_file("order", "model,quantity\nVASO-20,100\n")
+    expect run_command("catalogue order --padding 13 --lift 30") == CommandResult {
+      stdout: """
+        PALLET LIST
+        25 x VASO-20[VASO-20[VASO-20[VASO-20]]] 456mm 4400g
+        TOTAL 25 nests 100 pots
+
+        """,
+    }
+
+    write_file("order", "model,quantity\nVASO-30,2\nVASO-20,3\n")
+    expect run_command("catalogue order --padding 24 --lift 30") == CommandResult {
+      stdout: """
+        PALLET LIST
+        1 x VASO-30[VASO-30[VASO-20]] 410mm 7500g
+        2 x VASO-20 180mm 1100g
+        TOTAL 3 nests 5 pots
+
+        """,
+    }
+  })
+}
+
+test "exactly a quarter will do, but not for another model with the same measures" with scenarios {
+  models = "VASO-20,180,105,200,14,20,8,1100\nVASO-20R,180,105,200,14,20,8,1100\n"
+  stdout = """
+    PALLET LIST
+    1 x VASO-20[VASO-20[VASO-20[VASO-20]]] 585mm 4400g
+    1 x VASO-20 180mm 1100g
+    1 x VASO-20R 180mm 1100g
+    TOTAL 3 nests 6 pots
+
+    """
+  with_files(() => {
+    write_file("catalogue", columns + models)
+    write_file("order", "model,quantity\nVASO-20,5\nVASO-20R,1\n")
+    expect run_command("catalogue order --padding 23 --lift 30") == CommandResult { stdout }
+  })
+}
+
 test "the options are read as they're stated, or else refused" with scenarios {
   with_files(() => {
     write_file("order", "model,quantity\nVASO-20,1\nVASO-20,1\n")

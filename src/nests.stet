@@ -29,15 +29,21 @@ pub type Nest {
     }
   }
 
-  // At least half of a pot is below the rim of the one that holds it.
+  // A pot is far enough inside the one that holds it.
   claim every at in 1..@pots.size {
-    2 * (@levels[at - 1] + @pots[at - 1].height - @levels[at]) >= @pots[at].height
+    is_held(@pots[at - 1], @pots[at], @levels[at] - @levels[at - 1])
   }
 
   // Each pot sits as low as it can: at any lower level, it would lack padding against some pot.
   claim every at in 1..@pots.size {
     has_no_room_below(@levels[at], @pots[..at], @levels[..at], @pots[at], @rules.padding)
   }
+
+// At least half of the pot is below its holder's rim, or a quarter in a holder of its own model.
+spec fn is_held(holder: Pot, pot: Pot, rise: Int) -> Bool {
+  inside = holder.height - rise
+  2 * inside >= pot.height or (holder.model == pot.model and 4 * inside >= pot.height)
+}
 
 spec fn has_no_room_below(
   level: Int,
@@ -81,11 +87,12 @@ fn lowest_level(around: [Pot], levels: [Size], pot: Pot, padding: Padding) -> Si
   claim if result is some(level) { has_no_room_below(level, around, levels, pot, padding) }
   claim if result is some(level) {
     (every at, outer in around { gaps.is_padded(outer, pot, level - levels[at], padding) })
-      and 2 * (levels[around.size - 1] + around[around.size - 1].height - level) >= pot.height
+      and is_held(around[around.size - 1], pot, level - levels[around.size - 1])
   }
 
   holder = around.size - 1
-  var low = levels[holder], high = levels[holder] + around[holder].height - pot.height.ceil_div(2)
+  rim = levels[holder] + around[holder].height
+  var low = levels[holder], high = rim - least_inside(around[holder], pot)
   if high < low or not fits_at(high, around, levels, pot, padding) { return none }
 
   while low < high {
@@ -97,6 +104,12 @@ fn lowest_level(around: [Pot], levels: [Size], pot: Pot, padding: Padding) -> Si
   }
 
   high
+}
+
+// How much of a pot has to be below its holder's rim. Identical pots centre each other, so they can
+// safely ride higher.
+fn least_inside(holder: Pot, pot: Pot) -> Int {
+  if holder.model == pot.model { pot.height.ceil_div(4) } else { pot.height.ceil_div(2) }
 }
 
 // A pot can stick out of a small holder and reach the wall of a larger one, so each is checked.

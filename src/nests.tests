@@ -32,6 +32,30 @@ test "at least half of a pot has to be inside" {
   expect Nest.of([planter(), pot("TUBE", height: 441, base: 200, top: 220)], usual) is none
 }
 
+test "a quarter is enough in a holder of the same model, but not of just the same measures" {
+  rules = Rules { ..usual, padding: 20 }
+  cup = pot("CUP", height: 300, base: 200, top: 300)  // It needs to ride 225 mm up.
+  expect Nest.of([cup, cup], rules)?.levels == [0, 225]
+  expect Nest.of([cup, Pot { ..cup, model: "TWIN" }], rules) is none
+
+  // This one would have 75 mm inside, and a quarter is 75.25.
+  taller = Pot { ..cup, height: 301 }
+  expect Nest.of([taller, taller], rules) is none
+}
+
+test "only the pot directly around another counts as its holder" {
+  tub = pot("TUB", height: 300, base: 400, top: 500)
+  cup = pot("CUP", height: 300, base: 200, top: 300)
+  rules = Rules { ..usual, padding: 20 }
+  expect Nest.of([tub, cup, cup], rules)?.levels == [0, 30, 255]
+
+  // A planter would be 110 mm inside the bowl, which is over a quarter of it but under half.
+  bowl = pot("BOWL", height: 130, base: 220, top: 400)
+  expect Nest.of([planter(), bowl], usual) is not none
+  expect Nest.of([planter(), bowl, planter()], usual) is none
+  expect Nest.of([planter(), Pot { ..bowl, model: "PLANTER" }, planter()], usual) is not none
+}
+
 test "a jar neither holds a pot nor goes in one, but a straight pot does both" {
   small = pot("SMALL", height: 100, base: 60, top: 100)
   straight = pot("STRAIGHT", height: 200, base: 160, top: 180)  // It's 140 mm wide all the way up.
@@ -65,7 +89,8 @@ fn levels_by_trying(outside_in: [Pot], padding: Padding) -> List<Int>? {
       level += 1
     }
 
-    if 2 * (rim - level) < inner.height { return none }
+    share = if outside_in[at - 1].model == inner.model { 0.25 } else { 0.5 }
+    if F64(rim - level) < share * F64(inner.height) { return none }
     levels.push(level)
   }
 
@@ -75,7 +100,21 @@ fn levels_by_trying(outside_in: [Pot], padding: Padding) -> List<Int>? {
 test "each pot sits as low as it can" (first: Sketch, others: List<Sketch>, padding: Detail) {
   // The widest goes outside, so that many of these nests are possible.
   sketches = [first] + others.first_items(3)
-  outside_in = sketches.map(sketch => sketch.pot("POT")).sorted_by(each => -each.top)
+  outside_in =
+    List.filled_by(sketches.size, at => sketches[at].pot("P{at}")).sorted_by(each => -each.top)
+  nest = Nest.of(outside_in, Rules { padding, lifting_grams: 100_000 })
+  expect nest.map(found => found.levels.map(level => Int(level)))
+    == levels_by_trying(outside_in, padding)
+}
+
+test "each pot sits as low as it can in a nest that repeats a model" (
+  first: Sketch,
+  second: Sketch,
+  are_first: [Bool; 4],
+  padding: Detail,
+) {
+  models = are_first.map(is_first => if is_first { first.pot("A") } else { second.pot("B") })
+  outside_in = models.sorted_by(each => -each.top)
   nest = Nest.of(outside_in, Rules { padding, lifting_grams: 100_000 })
   expect nest.map(found => found.levels.map(level => Int(level)))
     == levels_by_trying(outside_in, padding)

@@ -119,7 +119,7 @@ test "batches are what packing one nest at a time would give" (
     == nests_one_by_one(order, rules)
 }
 
-// The old writer is only told to nest a model where our own rules would, half inside included.
+// The old writer is only told to nest a model where our own rules would, a quarter inside included.
 test "it never takes more nests or more floor than the old writer" (lines: List<(Sketch, Detail)>) {
   order = order_of(lines)
   items = order.map((each, quantity) => {

@@ -56,7 +56,11 @@ def pack_and_audit(make_pot, most):
     listed = Counter()
     for entry in entries:
         heights = [pots[model][0] for model in entry.models]
-        assert max(heights) <= entry.height_mm <= heights[0] + sum(heights[1:]) / 2, entry
+        sticking_out = sum(
+            pots[model][0] * (3 / 4 if model == holder else 1 / 2)
+            for holder, model in zip(entry.models, entry.models[1:])
+        )
+        assert max(heights) <= entry.height_mm <= heights[0] + sticking_out, entry
         assert entry.grams == sum(pots[model][-1] for model in entry.models), entry
         assert entry.grams <= LIFTING_KG * 1000, entry
         for model in entry.models:
