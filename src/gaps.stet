@@ -119,6 +119,12 @@ proof fn clear_pots_leave_gap(outer: Planter, inner: Planter, rise: Int, gap: Pa
     prove if underside < outer.height {
       (inner.top + 2 * gap) * outer.height <= hollow(outer, underside)
     }
+
+    prove end - rise == min(outer.height - rise, inner.height)
+    prove hollow(outer, outer.height) == (outer.top - 2 * outer.rim_width) * outer.height
+    prove if inner.top + 2 * gap <= outer.top - 2 * outer.rim_width {
+      (inner.top + 2 * gap) * outer.height <= hollow(outer, outer.height)
+    }
   }
 }
 
