@@ -55,7 +55,7 @@ pub proof fn fitting_pots_are_padded(outer: Planter, inner: Planter, rise: Int, 
     // It's clear once it has sunk all the way, and so at every level that it passes.
     prove every sunk in rise - padding..=rise { is_clear(outer, inner, sunk, 0) } by {
       gap_stays_higher_up(outer, inner, rise - padding, sunk, 0)
-      gap_is_everywhere(outer, inner, sunk, 0)
+      gap_is_everywhere(outer, inner, sunk, 0)  // From the base and the rims to every level.
     }
   }
 }
@@ -90,8 +90,6 @@ proof fn gap_is_everywhere(outer: Planter, inner: Planter, rise: Int, gap: Paddi
     underside = rise + inner.height - inner.rim_height
     prove every level in underside..=outer.height {
       hollow(outer, underside) <= hollow(outer, level)
-    } by {
-      widens(outer, underside, level)
     }
 
     // There's room at the base, and where the pots part, and so at every level between.
@@ -121,10 +119,6 @@ proof fn clear_pots_leave_gap(outer: Planter, inner: Planter, rise: Int, gap: Pa
     }
 
     prove end - rise == min(outer.height - rise, inner.height)
-    prove hollow(outer, outer.height) == (outer.top - 2 * outer.rim_width) * outer.height
-    prove if inner.top + 2 * gap <= outer.top - 2 * outer.rim_width {
-      (inner.top + 2 * gap) * outer.height <= hollow(outer, outer.height)
-    }
   }
 }
 
