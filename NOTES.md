@@ -19,8 +19,8 @@ None.
 ## Other rules
 - A pot holds one pot, which may hold another, up to four in all. None stand side by side.
 - Straw has no weight, and a nest's height has no limit.
-- A jar is a pot whose mouth is narrower than the inside of its base. It's listed as a nest of one, in
-  its place by its rim's width.
+- A jar is a pot whose mouth is narrower than the inside of its base. It's listed as a nest of one,
+  in its place by its rim's width.
 - Only the same model code counts as a pot's own model, even if another has the same measures.
   Exactly a quarter inside, or exactly half, will do.
 - A catalogue is refused if it lists a model twice, or has a pot whose measures can't be real, such

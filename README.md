@@ -22,8 +22,8 @@ the outside in, and its height and weight.
 
 The widest pot that's left starts each nest. It takes its own model first, and then the widest
 others that fit, each as low as its padding allows. That saves floor space, but isn't always the
-best possible packing. A pot has to be at least half inside its holder, or a quarter inside one of its
-own model, so with thick padding the list can have more nests than the old writer's.
+best possible packing. A pot has to be at least half inside its holder, or a quarter inside one of
+its own model, so with thick padding the list can have more nests than the old writer's.
 
 A jar, whose mouth is narrower than the inside of its base, always travels by itself, since the
 catalogue doesn't give its belly.
@@ -33,8 +33,8 @@ out, and 4 if the list failed its check.
 
 ## Input
 Both files are CSV with a header, and a row is one line. A file is refused if any cell has a line
-break (LF or CR), even in the header or in a column that isn't used. A ditto mark (`"`) opens a quoted
-cell, so it's refused too. A quoted cell on one line may hold separators and doubled quotes.
+break (LF or CR), even in the header or in a column that isn't used. A ditto mark (`"`) opens a
+quoted cell, so it's refused too. A quoted cell on one line may hold separators and doubled quotes.
 
 The order has the columns `model` and `quantity`. The catalogue has these, in whole numbers. Any pot
 but a jar is taken to be round, with straight sides and a collar at the top.
@@ -80,7 +80,8 @@ ordered number of each model. It's proved that a list is only printed after that
 **Only tested:**
 - Turning a file's text into rows (`read_rows`), and the command line into options. Generated files,
   in every layout that NOTES.md allows, have to give back each of their rows, and be refused if
-  a cell has a line break.
+  a cell has a line break. So it's tested, and not proved, that no line is dropped or read as part
+  of another.
 - The messages, and which exit code each failure has.
 - All of the Python, and that its limit on brackets is the same as ours.
 - The quality of the packing: that it nests what it can in the order described above, whatever the
