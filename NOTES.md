@@ -4,21 +4,26 @@
 None.
 
 ## Rules that must always hold
-1. Every pot that I ordered is on the list exactly once, and no other pot is.
+1. Every pot that I ordered is on the list exactly once, and no other pot is. In a plan, it's on
+   exactly one pallet.
 2. A pot goes inside another only when the padding fits at its base and at the outer pot's rim.
 3. No two pots in a nest touch: there's room for the straw all the way up, and under every part.
 4. No nest has more levels of brackets than the pallet format allows.
 5. No nest weighs more than I said we can lift.
 6. A nest's height on the list is the height of its highest rim, with each pot as low as it can go.
-7. I never get a list that the old reader refuses, or reads as something else.
+7. I never get a list that the old reader refuses, or reads as something else. That goes for each
+   pallet's list too.
 8. No line of either file is ever dropped, or read as part of another, without my being told.
 9. A jar is always alone in its nest.
 10. Every nested pot is at least half inside its holder, or a quarter inside a holder of its own
     model.
+11. Each pallet's list has just the nests placed on it.
+12. No nest overhangs the deck, or is closer than the padding to another nest or to the board above.
+13. No pallet is higher or heavier than I allowed.
 
 ## Other rules
 - A pot holds one pot, which may hold another, up to four in all. None stand side by side.
-- Straw has no weight, and a nest's height has no limit.
+- Straw has no weight. A nest's height is only limited in a plan.
 - A jar is a pot whose mouth is narrower than the inside of its base. It's listed as a nest of one,
   in its place by its rim's width.
 - Only the same model code counts as a pot's own model, even if another has the same measures.
@@ -38,4 +43,11 @@ None.
 - So that nothing overflows, a measure is at most 100 m, a weight at most 1,000 tonnes, and a line's
   quantity at most 1,000,000,000. An order whose lines add up to more than 2^56 of one model is
   refused.
-- The list doesn't say which pallet a nest goes on.
+- In a plan, a pot that would make its nest too tall in one position may still go in at another,
+  further out.
+- Widths are rounded up to even before anything else. So nests of 399 and 400 mm tie, and a pot of
+  599 mm is too wide for a deck of 599.
+- `--pallet` takes only digits and a small `x`.
+- `belly_mm` is written like the catalogue's other measures, so one of 3,001 mm is valid, and too
+  wide for any pallet. Two columns of that name are only refused when a jar's belly is needed.
+- If several pots can't be loaded, or several jars lack a good belly, the message names one of them.
