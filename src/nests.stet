@@ -1,11 +1,16 @@
 // A nest of pots, one inside the next. The claims on Nest mean that no unsafe one can be made.
 import ./gaps
-import ./pots { Grams, Padding, Pot }
+import ./pots { Grams, Length, Padding, Pot }
 
 // The pallet format allows three levels of brackets.
 pub const max_pots = 4
 
-pub data Rules { padding: Padding, lifting_grams: Grams }
+// Only a nest that's to go on a pallet has a `max_height`.
+pub data Rules { padding: Padding, lifting_grams: Grams, max_height: Length? = none }
+
+pub fn Rules.allows_height(self, height: Int) -> Bool {
+  if @max_height is some(most) { height <= most } else { true }
+}
 
 // `pots` go from the outside in. `levels` has the height of each one's base above the ground.
 pub type Nest {
@@ -16,6 +21,9 @@ pub type Nest {
   claim 1 <= @pots.size <= 4
   claim @levels.size == @pots.size and @levels[0] == 0
   claim @pots.sum(pot => pot.grams) <= @rules.lifting_grams
+  claim if @rules.max_height is some(most) {
+    every at, pot in @pots { @levels[at] + pot.height <= most }
+  }
 
   // A jar, whose mouth is narrower than the inside of its base, is alone.
   claim every pot in @pots {
@@ -61,7 +69,9 @@ spec fn has_no_room_below(
 pub fn Nest.of(outside_in: [Pot], rules: Rules) -> Nest? {
   claim never panics
   claim if result is some(nest) { nest.pots == outside_in and nest.rules == rules }
-  claim if outside_in is [pot] { (result is not none) == (pot.grams <= rules.lifting_grams) }
+  claim if outside_in is [pot] {
+    (result is not none) == (pot.grams <= rules.lifting_grams and rules.allows_height(pot.height))
+  }
 
   if not (1 <= outside_in.size <= max_pots) { return none }
   if outside_in.sum(pot => pot.grams) > rules.lifting_grams { return none }
@@ -72,6 +82,10 @@ pub fn Nest.of(outside_in: [Pot], rules: Rules) -> Nest? {
     invariant every level in levels { level <= at * pots.max_mm }
 
     levels.push(try lowest_level(outside_in[..at], levels, outside_in[at], rules.padding))
+  }
+
+  for at, pot in outside_in {
+    if not rules.allows_height(levels[at] + pot.height) { return none }
   }
 
   Nest { rules, pots: copy outside_in, levels }

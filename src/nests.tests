@@ -27,6 +27,12 @@ test "a nest may weigh exactly the lifting weight" {
   expect Nest.of([planter(), planter()], Rules { ..usual, lifting_grams: 1999 }) is none
 }
 
+test "a nest may be exactly as tall as its limit" {
+  expect Nest.of([planter(), planter()], Rules { ..usual, max_height: 380 }) is not none
+  expect Nest.of([planter(), planter()], Rules { ..usual, max_height: 379 }) is none
+  expect Nest.of([planter()], Rules { ..usual, max_height: 299 }) is none
+}
+
 test "at least half of a pot has to be inside" {
   expect nest_of([planter(), pot("TUBE", height: 440, base: 200, top: 220)]).levels == [0, 80]
   expect Nest.of([planter(), pot("TUBE", height: 441, base: 200, top: 220)], usual) is none

@@ -28,6 +28,8 @@ spec fn is_in_stock(nest: Nest, left: Quantities) -> Bool {
 }
 
 pub fn pack(order: Quantities, rules: Rules) -> List<Batch> {
+  proved require every pot, quantity in order { quantity == 0 or rules.allows_height(pot.height) }
+
   // Whatever the order, nothing overflows and the packing ends.
   claim never panics
   claim terminates

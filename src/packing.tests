@@ -10,8 +10,8 @@ fn large() -> Pot {
 fn medium() -> Pot { pot("MEDIUM", height: 300, base: 200, top: 370, grams: 5000) }
 fn small() -> Pot { pot("SMALL", height: 160, base: 100, top: 220, grams: 1500) }
 
-fn plan(order: [(Pot, Size)]) -> List<Text> {
-  pack(Map.of_pairs(copy order), usual).map(batch => {
+fn plan(order: [(Pot, Size)], rules: Rules = usual) -> List<Text> {
+  pack(Map.of_pairs(copy order), rules).map(batch => {
     "{batch.copies} x {batch.nest.pots.map(each => "{each.model}").join(" ")}"
   })
 }
@@ -25,6 +25,11 @@ test "different models travel together" {
 test "a light pot uses the weight that a wider one would exceed" {
   expect plan([(large(), 5), (medium(), 6), (small(), 4)])
     == ["2 x LARGE LARGE SMALL SMALL", "1 x LARGE MEDIUM MEDIUM", "1 x MEDIUM MEDIUM MEDIUM MEDIUM"]
+}
+
+test "a small pot uses the height that a wider one would exceed" {
+  expect plan([(medium(), 3), (small(), 1)], Rules { ..usual, max_height: 380 })
+    == ["1 x MEDIUM MEDIUM SMALL", "1 x MEDIUM"]
 }
 
 test "a flared pot stands in a narrower straight one" {
@@ -112,9 +117,12 @@ test "batches are what packing one nest at a time would give" (
   lines: List<(Sketch, Detail)>,
   padding: Detail,
   spare_kilograms: Detail,
+  headroom: Detail?,
 ) {
   order = order_of(lines.first_items(6))
-  rules = Rules { padding, lifting_grams: 16_000 + 2000 * spare_kilograms }
+  tallest = order.keys().map(each => each.height).max() else 1
+  max_height = headroom.map(spare => pots.Length(tallest + 20 * spare))
+  rules = Rules { padding, lifting_grams: 16_000 + 2000 * spare_kilograms, max_height }
   expect pack(order, rules).flat_map(batch => List.filled(batch.copies, batch.nest.pots))
     == nests_one_by_one(order, rules)
 }
