@@ -1,0 +1,77 @@
+// Loads one pallet, a layer at a time.
+import ./layers { Circle, Deck, Layer, Measure, Radius }
+import ./pots { Grams, Padding }
+
+const board_mm = 20
+const max_nests = 1000
+
+pub data Limits { deck: Deck, height: Measure, load_grams: Grams, padding: Padding }
+
+// All that loading needs to know about the nest on one line of the whole list.
+pub data Outline { line: Size, radius: Radius, height: Measure, grams: Grams }
+
+// A number of identical nests that haven't been loaded yet.
+pub data Waiting { outline: Outline, copies: Size }
+
+pub data Place { outline: Outline, x: Measure, y: Measure, level: Level }
+pub type Level = Int where 0 <= it <= 3000
+
+pub type Pallet {
+  pub readonly limits: Limits,
+  pub readonly places: List<Place> = [],  // in the order that they were filled
+  pub readonly top: Level = 0,
+  pub readonly grams: Size = 0,
+}
+
+// Returns a full pallet, and how many of each entry in the queue are on it. The queue has to be
+// widest first.
+pub fn load(queue: [Waiting], limits: Limits) -> (Pallet, List<Size>) {
+  var pallet = Pallet { limits }, taken = List.filled(queue.size, Size(0)), level = 0
+  while level < limits.height {
+    before = pallet.places.size
+    pallet.add_layer(level, queue, edit taken)
+    if pallet.places.size == before { break }
+    level = pallet.top + limits.padding + board_mm
+  }
+
+  (pallet, taken)
+}
+
+fn Pallet.add_layer(edit self, level: Level, queue: [Waiting], edit taken: [Size]) {
+  var layer = Layer(@limits.deck, @limits.padding), at = 0
+  while at < queue.size {
+    outline = queue[at].outline
+    most = min(queue[at].copies - taken[at], @allowance(outline, level))
+    if most == 0 {
+      at += 1
+      continue
+    }
+
+    circles = layer.find_room(outline.radius, most)
+    for circle in circles {
+      layer.add(circle)
+      @add(Place { outline, x: circle.x, y: circle.y, level })
+    }
+
+    taken[at] += circles.size
+    at += 1
+    if circles.is_empty() { at += count_too_wide(queue[at..], layer) }
+  }
+}
+
+// How many more of a nest the limits allow at a level, if there's room for them on the deck.
+fn Pallet.allowance(self, outline: Outline, level: Level) -> Size {
+  if level + outline.height > @limits.height { return 0 }
+  min(max_nests - @places.size, (@limits.load_grams - @grams) / outline.grams)
+}
+
+fn Pallet.add(edit self, place: Place) {
+  @places.push(place)
+  @top = max(@top, place.level + place.outline.height)
+  @grams += place.outline.grams
+}
+
+// It can find this by halving, because any room for one nest is also room for a narrower one.
+fn count_too_wide(widest_first: [Waiting], layer: Layer) -> Size {
+  widest_first.partition_point(waiting => layer.find_room(waiting.outline.radius, 1).is_empty())
+}
