@@ -2,7 +2,7 @@
 import csv
 import ./meaning { wanted }
 import ./packing { Quantities }
-import ./pots { Model, Pot }
+import ./pots { Length, Model, Pot }
 
 pub type Catalogue = Map<Model, Pot>
 
@@ -11,6 +11,16 @@ pub type Quantity = Int where 0 <= it <= 1_000_000_000, "must be from 0 to 1,000
 
 pub data OrderLine { model: Model, quantity: Quantity }
 OrderLine is csv.Csv
+
+// How wide each ordered pot is from above: a jar at its belly, and any other pot at its rim.
+pub type Widths = Map<Pot, Length>
+
+// The belly stays as text here, since it may be anything in a row where it isn't needed.
+data BellyRow { model: Model, belly_mm: Text }
+BellyRow is csv.Csv
+
+data Belly { belly_mm: Length }
+Belly is csv.Csv
 
 pub data BadInput { message: Text }
 
@@ -100,17 +110,63 @@ pub fn read_order(text: Str, catalogue: Catalogue, most_of_a_model: Size = 1 << 
   order
 }
 
+// The catalogue's bellies are only read if a jar is ordered.
+pub fn read_widths(catalogue_csv: Str, order: Quantities) -> Widths {
+  ordered_pots = order.keys().filter(pot => order[pot] > 0)
+  var bellies = Map<Model, Length>(), widths = Widths()
+  if ordered_pots.first_where(pot => pot.is_jar()) is some(jar) {
+    bellies = read_bellies(catalogue_csv) catch e { fail bad_jar(jar, e.message) }
+  }
+
+  for pot in ordered_pots {
+    widths[pot] = if pot.is_jar() { belly_of(pot, bellies) } else { pot.top }
+  }
+
+  widths
+}
+
+fn belly_of(jar: Pot, bellies: Map<Model, Length>) -> Length {
+  belly = bellies.get(jar.model)
+    else fail bad_jar(jar, "its belly_mm isn't a whole number from 1 to 100,000")
+  if belly < max(jar.base, jar.top) {
+    fail bad_jar(jar, "its belly_mm is less than its base or its top")
+  }
+
+  belly
+}
+
+fn bad_jar(jar: Pot, problem: Str) -> BadInput {
+  BadInput { message: "{jar.model} is a jar, and {problem}" }
+}
+
+// Returns the belly of each model that has a valid one.
+pub fn read_bellies(catalogue_csv: Str) -> Map<Model, Length> {
+  rows = read_table<BellyRow>(catalogue_csv, csv.column_names<Pot>()) catch csv.ParseError(e) {
+    fail BadInput { message: "{e}" }
+  }
+
+  var bellies = Map<Model, Length>()
+  for (line, row) in rows {
+    belly = decode_cells<Belly>(["belly_mm"], [copy row.belly_mm], line) catch _ { continue }
+    bellies[row.model] = belly.belly_mm
+  }
+
+  bellies
+}
+
 // Returns each row with the number of its line.
 pub fn read_rows<T: csv.Csv + Owned>(text: Str) -> List<(Int, T)> {
-  read_table<T>(text) catch csv.ParseError(e) { fail BadInput { message: "{e}" } }
+  read_table<T>(text, csv.column_names<T>()) catch csv.ParseError(e) {
+    fail BadInput { message: "{e}" }
+  }
 }
 
 // This finds the columns itself, since csv.named_reader would refuse a row of spaces, or two unused
-// columns that have the same name.
-fn read_table<T: csv.Csv + Owned>(text: Str) -> List<(Int, T)> {
+// columns that have the same name. The file's `required` columns tell which separator it has.
+fn read_table<T: csv.Csv + Owned>(text: Str, required: [Text]) -> List<(Int, T)> {
   names = csv.column_names<T>()
   lines = text.lines()
-  separator = find_separator(lines, names) else csv.guess_separator(text)
+  separator = find_separator(lines, required) else csv.guess_separator(text)
   (header_line, header) = read_header(lines, separator)
   columns = names.map(name => find_column(header, name))
 

@@ -119,6 +119,56 @@ test "an order with a line that's unclear is refused" {
   }
 }
 
+// The catalogue has a planter, and a jar with a base of 240 mm and a top of 250.
+fn widths(columns: Str, cells: Str, jars: Int = 1) -> List<Text> {
+  text = header.trim()
+    + "{columns}\nA,300,200,370,25,30,12,5000{cells}\nJ,350,240,250,20,25,12,6500{cells}\n"
+  wanted = read_order("model,quantity\nA,1\nJ,{jars}\n", read_catalogue(text))
+  read_widths(text, wanted).map((each, width) => "{each.model} {width}")
+}
+
+test "a jar is as wide as its belly, and any other pot as its rim" {
+  expect widths(",belly_mm", ",421") == ["A 370", "J 421"]
+  expect widths(",note, Belly_MM ", ",red, 250 ") == ["A 370", "J 250"]
+}
+
+const bad_measure = "its belly_mm isn't a whole number from 1 to 100,000"
+
+table BadBelly | columns: Str         | cells: Str | problem: Str {
+  no_column    | ""                   | ""         | "the header has no column named belly_mm"
+  two_columns  | ",belly_mm,belly_mm" | ",421,421" | "the header has two columns named belly_mm"
+  blank        | ",belly_mm"          | ","        | bad_measure
+  word         | ",belly_mm"          | ",n/a"     | bad_measure
+  huge         | ",belly_mm"          | ",100001"  | bad_measure
+  under_top    | ",belly_mm"          | ",249"     | "its belly_mm is less than its base or its top"
+}
+
+test "a bad belly is refused, but only for a jar that's ordered" {
+  bad = each(BadBelly.all)
+  expect widths(bad.columns, bad.cells) fails BadInput { message: "J is a jar, and {bad.problem}" }
+  expect widths(bad.columns, bad.cells, jars: 0) == ["A 370"]
+}
+
+test "a belly may be as narrow as a jar's base, but no narrower" {
+  jar = pot("J", height: 350, base: 240, top: 220)
+  expect belly_of(jar, Map.of_pairs([(jar.model, Length(240))])) == 240
+  expect belly_of(jar, Map.of_pairs([(jar.model, Length(239))])) fails BadInput { .. }
+}
+
+test "a belly is written like any other measure" {
+  cell =
+    each("421", "+421", "0421", `" 421"`, "421.0", "4e2", "4_21", "421mm", "0", "-421", "100000")
+  text = header.trim() + ",belly_mm\nJ,{cell},240,220,20,25,12,6500,{cell}\n"
+  expect read_bellies(text.replace("J,{cell}", "J,350")).get("J")
+    == (read_catalogue(text).get("J").map(jar => jar.height) catch _ { none })
+}
+
+test "bellies are found by the catalogue's separator, whatever other columns are called" {
+  text = header.trim().replace(",", ";")
+    + ";belly_mm;a,model,belly_mm\nJ;350;240;220;20;25;12;6500;421;a,J,999\n"
+  expect read_bellies(text).get("J") == 421
+}
+
 // The proofs begin at the rows that read_rows returns, so these tests lay out a file in every way
 // that NOTES.md allows, and expect each row back with its own line's number.
 table Mark  | text: Str {
