@@ -28,13 +28,22 @@ pub fn checked_list(order: Quantities, batches: [Batch]) -> Text {
 
   entries = entries_for(batches)
   proof meaning.lists_the_order(entries, batches, order)
-  text = format(entries)
-  found = OldModule.read(text) catch e { fail CheckFailure.refused(e.line, e.reason) }
-  if found != entries or not holds_order(found, order) { fail CheckFailure.misread }
+  text = checked_text(entries)
+  if not holds_order(entries, order) { fail CheckFailure.misread }
   text
 }
 
-fn entries_for(batches: [Batch]) -> List<Entry> {
+// Returns a list with these lines, once the old reader has found just those in it.
+pub fn checked_text(entries: [Entry]) -> Text {
+  proved require every entry in entries { 1 <= entry.models.size <= nests.max_pots }
+
+  text = format(entries)
+  found = OldModule.read(text) catch e { fail CheckFailure.refused(e.line, e.reason) }
+  if found != entries { fail CheckFailure.misread }
+  text
+}
+
+pub fn entries_for(batches: [Batch]) -> List<Entry> {
   claim describes_all(result, batches)
 
   batches.map(batch => Entry {
@@ -57,6 +66,12 @@ fn format(entries: [Entry]) -> Text {
     text.add(format_line(entry))
   }
 
+  text + "TOTAL {format_totals(entries)}\n"
+}
+
+pub fn format_totals(entries: [Entry]) -> Text {
+  proved require every entry in entries { 1 <= entry.models.size <= nests.max_pots }
+
   prove every done in 0..=entries.size {
     -(1 << 121) <= entries[..done].sum(entry => entry.copies * entry.models.size) <= 1 << 121
   } by {
@@ -66,15 +81,20 @@ fn format(entries: [Entry]) -> Text {
   // One model's quantity fits in an Int, but the total of many models may not.
   nest_count = entries.sum(entry => i128(entry.copies))
   pot_count = entries.sum(entry => i128(entry.copies) * entry.models.size)
-  text + "TOTAL {nest_count} nests {pot_count} pots\n"
+  "{nest_count} nests {pot_count} pots"
 }
 
 fn format_line(entry: Entry) -> Text {
   proved require 1 <= entry.models.size <= nests.max_pots
   claim result.bytes == meaning.spelled_line(entry)
 
-  nest = entry.models.join("[") + "]".repeat(entry.models.size - 1)
-  "{entry.copies} x {nest} {entry.height_mm}mm {entry.grams}g\n"
+  "{entry.copies} x {format_nest(entry)} {entry.height_mm}mm {entry.grams}g\n"
+}
+
+pub fn format_nest(entry: Entry) -> Text {
+  proved require 1 <= entry.models.size <= nests.max_pots
+
+  entry.models.join("[") + "]".repeat(entry.models.size - 1)
 }
 
 // Counts each model in the entries against the order, without relying on the packer.
