@@ -270,3 +270,262 @@ test "damaged input is refused, or else gives a list that passes its check" (
   batches = packing.pack(wanted, Rules { padding: 10, lifting_grams: 30_000 }) catch _ { return }
   expect lists.checked_list(wanted, batches).ends_with(" pots\n")
 }
+
+test "the plan in README.md" with scenarios {
+  stdout = """
+    1 x PALLET 1586mm 169300g
+    LAYER 0mm
+    300,300 CONCA-60[VASO-40[CIOTOLA-35[VASO-20]]]
+    877,498 CONCA-60[VASO-40[CIOTOLA-35[VASO-20]]]
+    LAYER 500mm
+    300,300 CONCA-60[VASO-40[VASO-30]]
+    802,549 VASO-50[VASO-50[VASO-30[VASO-20]]]
+    897,150 CILINDRO-30[VASO-30[VASO-30[VASO-20]]]
+    LAYER 1077mm
+    200,200 VASO-40[VASO-40[VASO-30[VASO-30]]]
+    150,557 CILINDRO-30[VASO-20[VASO-20[VASO-20]]]
+    446,463 CILINDRO-30[VASO-20[VASO-20]]
+    PALLET LIST
+    2 x CONCA-60[VASO-40[CIOTOLA-35[VASO-20]]] 470mm 29700g
+    1 x CONCA-60[VASO-40[VASO-30]] 450mm 29200g
+    1 x VASO-50[VASO-50[VASO-30[VASO-20]]] 547mm 29300g
+    1 x VASO-40[VASO-40[VASO-30[VASO-30]]] 509mm 20400g
+    1 x CILINDRO-30[VASO-30[VASO-30[VASO-20]]] 509mm 13500g
+    1 x CILINDRO-30[VASO-20[VASO-20[VASO-20]]] 360mm 9300g
+    1 x CILINDRO-30[VASO-20[VASO-20]] 320mm 8200g
+    TOTAL 8 nests 30 pots
+
+    SHIPMENT 1 pallets 8 nests 30 pots
+
+    """
+  with_files(() => {
+    expect run_command("{usual} --pallet 1200x800x1800 --load 600") == CommandResult { stdout }
+  })
+}
+
+test "identical pallets in a row share a block" with scenarios {
+  stdout = """
+    24999999 x PALLET 1372mm 280000g
+    LAYER 0mm
+    200,200 VASO-40[VASO-40[VASO-40[VASO-40]]]
+    290,600 VASO-40[VASO-40[VASO-40[VASO-40]]]
+    592,321 VASO-40[VASO-40[VASO-40[VASO-40]]]
+    893,600 VASO-40[VASO-40[VASO-40[VASO-40]]]
+    984,200 VASO-40[VASO-40[VASO-40[VASO-40]]]
+    LAYER 701mm
+    200,200 VASO-40[VASO-40[VASO-40[VASO-40]]]
+    290,600 VASO-40[VASO-40[VASO-40[VASO-40]]]
+    592,321 VASO-40[VASO-40[VASO-40[VASO-40]]]
+    893,600 VASO-40[VASO-40[VASO-40[VASO-40]]]
+    984,200 VASO-40[VASO-40[VASO-40[VASO-40]]]
+    PALLET LIST
+    10 x VASO-40[VASO-40[VASO-40[VASO-40]]] 671mm 28000g
+    TOTAL 10 nests 40 pots
+
+    1 x PALLET 1372mm 273000g
+    LAYER 0mm
+    200,200 VASO-40[VASO-40[VASO-40[VASO-40]]]
+    290,600 VASO-40[VASO-40[VASO-40[VASO-40]]]
+    592,321 VASO-40[VASO-40[VASO-40[VASO-40]]]
+    893,600 VASO-40[VASO-40[VASO-40[VASO-40]]]
+    984,200 VASO-40[VASO-40[VASO-40[VASO-40]]]
+    LAYER 701mm
+    200,200 VASO-40[VASO-40[VASO-40[VASO-40]]]
+    290,600 VASO-40[VASO-40[VASO-40[VASO-40]]]
+    592,321 VASO-40[VASO-40[VASO-40[VASO-40]]]
+    893,600 VASO-40[VASO-40[VASO-40[VASO-40]]]
+    984,200 VASO-40[VASO-40[VASO-40]]
+    PALLET LIST
+    9 x VASO-40[VASO-40[VASO-40[VASO-40]]] 671mm 28000g
+    1 x VASO-40[VASO-40[VASO-40]] 564mm 21000g
+    TOTAL 10 nests 39 pots
+
+    SHIPMENT 25000000 pallets 250000000 nests 999999999 pots
+
+    """
+  with_files(() => {
+    write_file("order", "model,quantity\nVASO-40,999999999\n")
+    expect run_command("{usual} --pallet 1200x800x1400 --load 600") == CommandResult { stdout }
+  })
+}
+
+test "a nest is no taller than the pallet allows" with scenarios {
+  stdout = """
+    1 x PALLET 364mm 9900g
+    LAYER 0mm
+    100,100 VASO-20[VASO-20[VASO-20]]
+    100,313 VASO-20[VASO-20[VASO-20]]
+    285,206 VASO-20[VASO-20[VASO-20]]
+    PALLET LIST
+    3 x VASO-20[VASO-20[VASO-20]] 364mm 3300g
+    TOTAL 3 nests 9 pots
+
+    1 x PALLET 364mm 5500g
+    LAYER 0mm
+    100,100 VASO-20[VASO-20[VASO-20]]
+    100,313 VASO-20[VASO-20]
+    PALLET LIST
+    1 x VASO-20[VASO-20[VASO-20]] 364mm 3300g
+    1 x VASO-20[VASO-20] 272mm 2200g
+    TOTAL 2 nests 5 pots
+
+    SHIPMENT 2 pallets 5 nests 14 pots
+
+    """
+  with_files(() => {
+    write_file("order", "model,quantity\nVASO-20,14\n")
+    expect run_command("catalogue order --padding 13 --lift 30 --pallet 413x413x364 --load 600")
+      == CommandResult { stdout }
+  })
+}
+
+test "a nest is no heavier than the pallet allows" with scenarios {
+  stdout = """
+    1 x PALLET 430mm 20200g
+    LAYER 0mm
+    250,250 VASO-50[VASO-20[VASO-20[VASO-20]]]
+    100,578 VASO-20[VASO-20[VASO-20[VASO-20]]]
+    PALLET LIST
+    1 x VASO-50[VASO-20[VASO-20[VASO-20]]] 430mm 15800g
+    1 x VASO-20[VASO-20[VASO-20[VASO-20]]] 417mm 4400g
+    TOTAL 2 nests 8 pots
+
+    1 x PALLET 430mm 15800g
+    LAYER 0mm
+    250,250 VASO-50[VASO-20[VASO-20[VASO-20]]]
+    PALLET LIST
+    1 x VASO-50[VASO-20[VASO-20[VASO-20]]] 430mm 15800g
+    TOTAL 1 nests 4 pots
+
+    SHIPMENT 2 pallets 3 nests 12 pots
+
+    """
+  with_files(() => {
+    write_file("order", "model,quantity\nVASO-50,2\nVASO-20,10\n")
+    expect run_command("{usual} --pallet 1200x800x1800 --load 20.2") == CommandResult { stdout }
+  })
+}
+
+const with_jars = """
+  model,height_mm,base_mm,top_mm,rim_width_mm,rim_height_mm,wall_mm,weight_g,belly_mm
+  VASO-40,350,220,400,25,35,14,7000,
+  VASO-20,180,105,200,14,20,8,1100,n/a
+  ORCIO-35,350,240,220,20,25,12,6500,421
+  ORCIO-90,900,400,380,40,45,25,62000,
+
+  """
+
+test "a jar takes the room of its belly" with scenarios {
+  stdout = """
+    1 x PALLET 730mm 40600g
+    LAYER 0mm
+    211,211 ORCIO-35
+    421,589 ORCIO-35
+    643,211 ORCIO-35
+    853,589 ORCIO-35
+    LAYER 380mm
+    211,211 ORCIO-35
+    372,600 VASO-40[VASO-20]
+    PALLET LIST
+    1 x VASO-40[VASO-20] 350mm 8100g
+    5 x ORCIO-35 350mm 6500g
+    TOTAL 6 nests 7 pots
+
+    SHIPMENT 1 pallets 6 nests 7 pots
+
+    """
+  with_files(() => {
+    write_file("catalogue", with_jars)
+    write_file("order", "model,quantity\nVASO-40,1\nORCIO-35,5\nVASO-20,1\nORCIO-90,0\n")
+    expect run_command("{usual} --pallet 1200x800x730 --load 600") == CommandResult { stdout }
+  })
+}
+
+test "a jar with no belly refuses a plan, before any pot that doesn't fit, but not a list"
+    with scenarios {
+  problem = "ORCIO-90 is a jar, and its belly_mm isn't a whole number from 1 to 100,000"
+  command = "catalogue order --padding 10 --lift 70"
+  with_files(() => {
+    write_file("catalogue", with_jars)
+    write_file("order", "model,quantity\nVASO-40,1\nORCIO-90,1\n")
+    for size in ["1200x800x1800", "1x1x1"] {
+      expect run_command("{command} --pallet {size} --load 600")
+        == refusal(2, "catalogue: {problem}")
+    }
+
+    expect run_command(command).stdout.ends_with("TOTAL 2 nests 2 pots\n")
+  })
+}
+
+table SmallPallet | options: Str                         | adjective: Str {
+  narrow          | "--pallet 800x599x1800 --load 600"   | "wide"
+  short           | "--pallet 599x800x1800 --load 600"   | "wide"
+  low             | "--pallet 600x600x449 --load 600"    | "tall"
+  weak            | "--pallet 600x600x450 --load 18.999" | "heavy"
+}
+
+test "a pot that doesn't fit on an empty pallet is refused, unless none is ordered" with scenarios {
+  small = each(SmallPallet.all)
+  with_files(() => {
+    write_file("order", "model,quantity\nCONCA-60,1\nVASO-20,1\n")
+    expect run_command("{usual} {small.options}")
+      == refusal(1, "one CONCA-60 is too {small.adjective} for an empty pallet")
+
+    write_file("order", "model,quantity\nCONCA-60,0\n")
+    expect run_command("{usual} {small.options}")
+      == CommandResult { stdout: "SHIPMENT 0 pallets 0 nests 0 pots\n" }
+  })
+}
+
+test "a pot may meet every limit exactly, but still has to be lifted" with scenarios {
+  options = "--padding 10 --pallet 600x600x450 --load 19"
+  with_files(() => {
+    write_file("order", "model,quantity\nCONCA-60,2\n")
+    expect run_command("catalogue order {options} --lift 19").stdout
+      .starts_with("2 x PALLET 450mm 19000g\nLAYER 0mm\n300,300 CONCA-60\nPALLET LIST\n")
+    expect run_command("catalogue order {options} --lift 18.5")
+      == refusal(1, "one CONCA-60 weighs 19000 g, which is over the 18500 g that may be lifted")
+  })
+}
+
+test "an odd width is rounded up before it's compared with the deck" with scenarios {
+  with_files(() => {
+    write_file("catalogue", with_jars)
+    write_file("order", "model,quantity\nORCIO-35,1\n")
+    expect run_command("{usual} --pallet 422x422x350 --load 600").stdout
+      .contains("211,211 ORCIO-35")
+    expect run_command("{usual} --pallet 422x421x350 --load 600")
+      == refusal(1, "one ORCIO-35 is too wide for an empty pallet")
+  })
+}
+
+test "the pallet's options are read as they're stated, or else refused" with scenarios {
+  with_files(() => {
+    write_file("order", "model,quantity\nVASO-20,1\n")
+    expect run_command("{usual} --pallet 3000x3000x3000 --load 1000000").exit_code == 0
+    for alone in ["--pallet 1200x800x1800", "--load 600"] {
+      expect run_command("{usual} {alone}")
+        == refusal(2, "--pallet and --load have to be given together (see --help)")
+    }
+
+    for size in [
+      "9x9", "9x9x9x9", "9x9x9x", "9xx9", "0x9x9", "9x3001x9", "9x9x9.5", "9X9X9", "9x+9x9",
+    ] {
+      expect run_command("{usual} --pallet {size} --load 600")
+        == refusal(2, "--pallet must be LENGTHxWIDTHxHEIGHT, each from 1 to 3,000 mm (see --help)")
+    }
+
+    expect run_command("{usual} --pallet 9x9x9 --load 0")
+      == refusal(2, "--load: must be from 0.001 to 1,000,000 kg (see --help)")
+    expect run_command("{usual} --pallet 9x9x9 --load 2.1999")
+      == refusal(2, "--load has to be a number with at most 3 decimal places (see --help)")
+  })
+}
+
+test "a plan with a list that fails its check isn't printed" with scenarios {
+  OldModule.read.answer_next([])
+  problem = "the old reader didn't find the planned nests and the ordered pots in a pallet's list"
+  with_files(() => {
+    expect run_command("{usual} --pallet 1200x800x500 --load 600") == refusal(4, problem)
+  })
+}

@@ -1,11 +1,26 @@
 // Loads one pallet, a layer at a time.
 import ./layers { Circle, Deck, Layer, Measure, Radius }
-import ./pots { Grams, Padding }
+import ./pots { Grams, Length, Padding, Pot }
 
 const board_mm = 20
 const max_nests = 1000
 
 pub data Limits { deck: Deck, height: Measure, load_grams: Grams, padding: Padding }
+
+pub table Misfit | adjective: Str {
+  too_wide       | "wide"
+  too_tall       | "tall"
+  too_heavy      | "heavy"
+}
+
+// Says why a pot of this width wouldn't go on an empty pallet by itself.
+pub fn Limits.misfit(self, pot: Pot, width: Length) -> Misfit? {
+  if width.round_up(2) > min(@deck.length, @deck.width) { return :too_wide }
+  if pot.height > @height { return :too_tall }
+  if pot.grams > @load_grams { return :too_heavy }
+
+  none
+}
 
 // All that loading needs to know about the nest on one line of the whole list.
 pub data Outline { line: Size, radius: Radius, height: Measure, grams: Grams }
