@@ -16,33 +16,37 @@ pub type Layer {
 
 pub fn Layer.new(deck: Deck, padding: Padding) -> Layer { Layer { deck, padding, circles: [] } }
 
-pub fn Layer.add(edit self, circle: Circle) { insert_by_y(edit @circles, circle) }
+pub fn Layer.add(edit self, circle: Circle) {
+  @circles.insert(@circles.partition_point(each => each.y <= circle.y), circle)
+}
 
-// Returns where up to `most` more circles would go. Each has the least x that's left, and then the
-// least y.
-//
-// It sweeps along the deck a strip at a time. A strip that's plainly full is passed over, and the
-// next is twice as broad. Any other is halved, until it's a single x.
-pub fn Layer.find_room(self, radius: Radius, most: Size) -> List<Circle> {
-  clearance = radius + @padding
-  var found = List<Circle>(), near = copy @circles, x = Int(radius), breadth = 1
-  while found.size < most and x + radius <= @deck.length {
-    last_x = min(x + breadth - 1, @deck.length - radius)
-    y = first_gap(near, x, last_x, radius, @padding)
-    if y + radius > @deck.width {
-      breadth = 2 * (last_x - x + 1)
-      x = last_x + 1
-      near.retain(circle => circle.x + circle.radius + clearance > x)
-    } else if last_x > x {
-      breadth = (last_x - x + 1) / 2
-    } else {
-      circle = Circle { x, y, radius }
-      found.push(circle)
-      insert_by_y(edit near, circle)
-    }
-  }
+// Returns where another circle would go: at the least x where it fits, and then the least y.
+// `from_x` saves searching again where there's known to be no room for it.
+pub fn Layer.first_room(self, radius: Radius, from_x: Int = 0) -> Circle? {
+  (first_x, last_x) = (max(from_x, radius), @deck.length - radius)
+  if first_x > last_x { return none }
 
-  found
+  @search_strip(@circles, first_x, last_x, radius)
+}
+
+// Passes over a strip of the deck if it's plainly full, and otherwise searches each half in turn.
+fn Layer.search_strip(
+  self,
+  circles: [Circle],
+  first_x: Measure,
+  last_x: Measure,
+  radius: Radius,
+) -> Circle? {
+  near = circles.filter(circle => {
+    max(first_x - circle.x, circle.x - last_x) < circle.radius + @padding + radius
+  })
+
+  y = first_gap(near, first_x, last_x, radius, @padding)
+  if y + radius > @deck.width { return none }
+  if first_x == last_x { return Circle { x: first_x, y, radius } }
+
+  middle = (first_x + last_x) / 2
+  @search_strip(near, first_x, middle, radius) else @search_strip(near, middle + 1, last_x, radius)
 }
 
 // Returns the least y for a new circle's centre that no one circle blocks all the way from
@@ -67,8 +71,4 @@ fn first_gap(
   }
 
   y
-}
-
-fn insert_by_y(edit circles: List<Circle>, circle: Circle) {
-  circles.insert(circles.partition_point(each => each.y <= circle.y), circle)
 }

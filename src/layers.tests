@@ -1,8 +1,19 @@
 import ./samples { Detail }
 import ./slow
 
-fn centres(layer: Layer, radius: Radius, most: Size) -> List<Text> {
-  layer.find_room(radius, most).map(circle => "{circle.x},{circle.y}")
+fn fill(edit layer: Layer, radius: Radius, most: Size) -> List<Circle> {
+  var found = List<Circle>()
+  for _ in 0..most {
+    circle = layer.first_room(radius, from_x: found.last()?.x else 0) else break
+    layer.add(circle)
+    found.push(circle)
+  }
+
+  found
+}
+
+fn centres(take layer: Layer, radius: Radius, most: Size) -> List<Text> {
+  fill(edit layer, radius, most).map(circle => "{circle.x},{circle.y}")
 }
 
 test "a circle takes the least x, and then the least y" {
@@ -46,8 +57,6 @@ test "it agrees with trying every millimetre" (
       placed.push(slow.first_room(placed, 1 + size, deck, padding / 3) else break)
     }
 
-    found = layer.find_room(1 + size, most)
-    expect found == placed[before..]
-    for circle in found { layer.add(circle) }
+    expect fill(edit layer, 1 + size, most) == placed[before..]
   }
 }

@@ -56,28 +56,28 @@ fn Pallet.add_layer(edit self, level: Level, queue: [Waiting], edit taken: [Size
   var layer = Layer(@limits.deck, @limits.padding), at = 0
   while at < queue.size {
     outline = queue[at].outline
-    most = min(queue[at].copies - taken[at], @allowance(outline, level))
-    if most == 0 {
-      at += 1
-      continue
-    }
+    var from_x = 0, passed_over = 0
+    while taken[at] < queue[at].copies and @allows(outline, level) {
+      circle = layer.first_room(outline.radius, from_x) else {
+        passed_over = count_too_wide(queue[at + 1..], layer)
+        break
+      }
 
-    circles = layer.find_room(outline.radius, most)
-    for circle in circles {
       layer.add(circle)
       @add(Place { outline, x: circle.x, y: circle.y, level })
+      taken[at] += 1
+      from_x = circle.x
     }
 
-    taken[at] += circles.size
-    at += 1
-    if circles.is_empty() { at += count_too_wide(queue[at..], layer) }
+    at += 1 + passed_over
   }
 }
 
-// How many more of a nest the limits allow at a level, if there's room for them on the deck.
-fn Pallet.allowance(self, outline: Outline, level: Level) -> Size {
-  if level + outline.height > @limits.height { return 0 }
-  min(max_nests - @places.size, (@limits.load_grams - @grams) / outline.grams)
+// Says whether the limits allow one more nest at a level, if there's room for it on the deck.
+fn Pallet.allows(self, outline: Outline, level: Level) -> Bool {
+  level + outline.height <= @limits.height
+    and @grams + outline.grams <= @limits.load_grams
+    and @places.size < max_nests
 }
 
 fn Pallet.add(edit self, place: Place) {
@@ -88,5 +88,5 @@ fn Pallet.add(edit self, place: Place) {
 
 // It can find this by halving, because any room for one nest is also room for a narrower one.
 fn count_too_wide(widest_first: [Waiting], layer: Layer) -> Size {
-  widest_first.partition_point(waiting => layer.find_room(waiting.outline.radius, 1).is_empty())
+  widest_first.partition_point(waiting => layer.first_room(waiting.outline.radius) is none)
 }
