@@ -36,6 +36,14 @@ pub fn checked_list(order: Quantities, batches: [Batch]) -> Text {
 // Returns a list with these lines, once the old reader has found just those in it.
 pub fn checked_text(entries: [Entry]) -> Text {
   proved require every entry in entries { 1 <= entry.models.size <= nests.max_pots }
+  claim if succeeds {
+    result.bytes == spelled(entries)
+      and any OldModule.read(text) returned found { text == result and found == entries }
+  }
+
+  claim if fails {
+    OldModule.read failed _ or any OldModule.read(_) returned found { found != entries }
+  }
 
   text = format(entries)
   found = OldModule.read(text) catch e { fail CheckFailure.refused(e.line, e.reason) }
@@ -71,6 +79,7 @@ fn format(entries: [Entry]) -> Text {
 
 pub fn format_totals(entries: [Entry]) -> Text {
   proved require every entry in entries { 1 <= entry.models.size <= nests.max_pots }
+  claim result.bytes == meaning.spelled_totals(entries)
 
   prove every done in 0..=entries.size {
     -(1 << 121) <= entries[..done].sum(entry => entry.copies * entry.models.size) <= 1 << 121
@@ -93,6 +102,7 @@ fn format_line(entry: Entry) -> Text {
 
 pub fn format_nest(entry: Entry) -> Text {
   proved require 1 <= entry.models.size <= nests.max_pots
+  claim result.bytes == meaning.bracketed(entry.models)
 
   entry.models.join("[") + "]".repeat(entry.models.size - 1)
 }

@@ -14,7 +14,8 @@ import ./old_module { OldModule }
 import ./orders
 import ./packing
 import ./pallets { Limits }
-import ./plans
+import ./plan_meaning
+import ./plans { Plan }
 import ./pots { Padding }
 import ./promise
 
@@ -56,6 +57,19 @@ Options is cli.Cli {
   load as "--load KG"
 }
 
+fn Options.limits(self) -> Limits? {
+  claim (result is none) == (@pallet is none)
+  claim if result is some(limits) and @pallet is some(size) and @load is some(load) {
+    limits.deck == size.deck
+      and limits.height == size.height
+      and limits.padding == @padding
+      and limits.load_grams == (load * 1000).to_int(:down)
+  }
+
+  (size, load) = (try @pallet, try @load)
+  Limits { deck: size.deck, height: size.height, load_grams: load.units, padding: @padding }
+}
+
 table Exit     | code: u8 {
   unfit_pot    | 1
   bad_input    | 2
@@ -94,10 +108,12 @@ fn failed_check(problem: lists.CheckFailure, list: Str) -> Failure {
 }
 
 fn print_list(order: packing.Quantities, rules: Rules) {
-  proved require meaning.has_distinct_models(order)
+  proved require meaning.has_distinct_models(order) and rules.max_height is none
 
   // All that's printed is the checked list for this order, packed by these rules.
   claim never uses Stdout except [io.write_stdout]
+  claim io.write_stdout.calls.size <= 1
+  claim if succeeds { io.write_stdout returned _ }
   claim before io.write_stdout(bytes) {
     any packing.pack(packed_order, packed_by) returned batches {
       identical(packed_order, order)
@@ -136,7 +152,26 @@ fn print_list(order: packing.Quantities, rules: Rules) {
 }
 
 fn print_plan(order: packing.Quantities, widths: orders.Widths, lift: pots.Grams, limits: Limits) {
+  proved require meaning.has_distinct_models(order) and orders.covers_order(widths, order)
+
+  // All that's printed is a plan for this order, whose lists have passed their check.
   claim never uses Stdout except [io.write_stdout]
+  claim io.write_stdout.calls.size <= 1
+  claim if succeeds { io.write_stdout returned _ }
+  claim before io.write_stdout(bytes) {
+    any Plan.checked_text(checked) returned text {
+      bytes == text.bytes
+        and bytes == plan_meaning.spelled_plan(checked)
+        and promise.is_plan_for(checked, order, widths, limits.nest_rules(lift), limits)
+    }
+  }
+
+  // There's a plan unless a pot is unfit by itself, a list fails its check or the write fails.
+  claim if fails {
+    (any pot, width in widths { limits.misfit(pot, width) is not none or pot.grams > lift })
+      or Plan.checked_text failed _
+      or io.write_stdout failed _
+  }
 
   for pot, width in widths {
     if limits.misfit(pot, width) is some(misfit) {
@@ -145,28 +180,28 @@ fn print_plan(order: packing.Quantities, widths: orders.Widths, lift: pots.Grams
     }
   }
 
-  rules = Rules {
-    padding: limits.padding,
-    lifting_grams: min(lift, limits.load_grams),
-    max_height: limits.height,
-  }
-
+  rules = limits.nest_rules(lift)
   batches = packing.pack(order, rules) catch e { fail too_heavy(e, rules) }
-  plan = plans.checked_plan(batches, widths, limits) catch e {
-    fail failed_check(e, "a pallet's list")
-  }
-
-  io.write_stdout(plan) catch e {
+  proof meaning.only_ordered_pots(batches, order)
+  plan = Plan(batches, widths, limits)
+  proof meaning.lists_the_order(plan.whole, batches, order)
+  proof promise.from_packing(batches, order, rules)
+  prove promise.is_plan_for(plan, order, widths, rules, limits)
+  plan_text = plan.checked_text() catch e { fail failed_check(e, "a pallet's list") }
+  io.write_stdout(plan_text) catch e {
     fail Failure { exit: :output_lost, message: "the plan is incomplete: {e}" }
   }
 }
 
 fn run(options: Options) {
   claim never uses Stdout except [print_list, print_plan]
+  claim io.write_stdout.calls.size <= 1
+  claim if succeeds { io.write_stdout returned _ }
 
   spec grams = (options.lift * 1000).to_int(:down)
 
-  // What's printed spells out a right list for the rows of these two files and for these options.
+  // Without --pallet, what's printed spells out a right list for the rows of these two files and
+  // for these options.
   claim before io.write_stdout(bytes) {
     options.pallet is not none or any read_text(catalogue_file) returned catalogue_csv {
       any read_text(order_file) returned order_csv {
@@ -176,6 +211,21 @@ fn run(options: Options) {
             and bytes == text.bytes
             and bytes == meaning.spelled(entries)
             and promise.is_right_list(entries, catalogue_csv, order_csv, options.padding, grams)
+        }
+      }
+    }
+  }
+
+  // With --pallet, it spells out a right plan instead.
+  claim before io.write_stdout(bytes) {
+    options.pallet is none or any read_text(catalogue_file) returned catalogue_csv {
+      any read_text(order_file) returned order_csv {
+        any Plan.checked_text(plan) returned _ {
+          identical(catalogue_file, options.catalogue)
+            and identical(order_file, options.order)
+            and bytes == plan_meaning.spelled_plan(plan)
+            and options.limits() is some(stated)
+            and promise.is_right_plan(plan, catalogue_csv, order_csv, grams, stated)
         }
       }
     }
@@ -196,35 +246,39 @@ fn run(options: Options) {
   order_text = read_text(options.order)
   order = orders.read_order(order_text, catalogue) catch e { fail bad_input(options.order, e) }
 
-  if options.pallet is some(size) and options.load is some(load) {
+  lift = options.lift.units
+  prove lift == grams
+  if options.limits() is some(limits) {
     widths = orders.read_widths(catalogue_text, order) catch e {
       fail bad_input(options.catalogue, e)
     }
 
-    limits = Limits {
-      deck: size.deck,
-      height: size.height,
-      load_grams: load.units,
-      padding: options.padding,
+    proof promise.plan_from_files(
+      catalogue_text, order_text, catalogue, order, widths, lift, limits,
+    )
+    prove every plan: Plan {
+      if promise.is_plan_for(plan, order, widths, limits.nest_rules(lift), limits) {
+        promise.is_right_plan(plan, catalogue_text, order_text, grams, limits)
+      }
     }
 
-    print_plan(order, widths, options.lift.units, limits)
+    print_plan(order, widths, lift, limits)
   } else {
-    rules = Rules { padding: options.padding, lifting_grams: options.lift.units }
+    rules = Rules { padding: options.padding, lifting_grams: lift }
     proof promise.from_files(catalogue_text, order_text, catalogue, order, rules)
     print_list(order, rules)
   }
 }
 
 fn main() -> u8 {
-  // Apart from --help, it prints at most one list, and that's for the options on the command line.
+  // Apart from --help, it prints at most one list or plan, for the options on the command line.
   claim never uses Stdout except [cli.read, cli.report, run]
   claim io.write_stdout.calls.size <= 1
   claim before run(given) {
     any cli.read<Options>(_, _, _, _, _) returned options { identical(given, options) }
   }
 
-  // It only exits with 0 once all of the list is written, and only with another code on a failure.
+  // It only exits with 0 once all of that is written, and only with another code on a failure.
   claim if result == 0 { io.write_stdout returned _ } else { cli.read failed _ or run failed _ }
 
   options = cli.read<Options>("nestpots") catch e { return cli.report(e) }

@@ -32,15 +32,17 @@ pub spec fn wanted(order: Quantities, model: Text) -> Int {
 
 // The whole list in the pallet format.
 pub spec fn spelled(entries: [Entry]) -> [u8] {
-  nest_count = entries.sum(entry => entry.copies)
-  pot_count = entries.sum(entry => entry.copies * entry.models.size)
   "PALLET LIST\n".bytes
     + entries.flat_map(entry => spelled_line(entry))
     + "TOTAL ".bytes
-    + signed_decimal(nest_count)
-    + " nests ".bytes
-    + signed_decimal(pot_count)
-    + " pots\n".bytes
+    + spelled_totals(entries)
+    + "\n".bytes
+}
+
+pub spec fn spelled_totals(entries: [Entry]) -> [u8] {
+  nest_count = entries.sum(entry => entry.copies)
+  pot_count = entries.sum(entry => entry.copies * entry.models.size)
+  signed_decimal(nest_count) + " nests ".bytes + signed_decimal(pot_count) + " pots".bytes
 }
 
 pub spec fn spelled_line(entry: Entry) -> [u8] {
@@ -86,10 +88,10 @@ pub proof fn lists_the_order(entries: [Entry], batches: [Batch], order: Quantiti
   }
 }
 
-proof fn only_ordered_pots(batches: [Batch], order: Quantities) {
+pub proof fn only_ordered_pots(batches: [Batch], order: Quantities) {
   require is_packing_of(order, batches)
   claim every batch in batches {
-    every pot in batch.nest.pots { order.has(pot) }
+    every pot in batch.nest.pots { stock(order, pot) > 0 }
   }
 }
 

@@ -47,6 +47,21 @@ pub spec fn is_order_of(
     and (every model: Text { wanted(order, model) == ordered(lines, model) })
 }
 
+pub spec fn has_width(pot: Pot, width: Int, catalogue_csv: Str) -> Bool {
+  width >= max(pot.base, pot.top)
+    and if pot.is_jar() {
+      read_bellies(catalogue_csv) returns bellies
+        and bellies.get(pot.model) is some(belly)
+        and belly == width
+    } else {
+      width == pot.top
+    }
+}
+
+pub spec fn covers_order(widths: Widths, order: Quantities) -> Bool {
+  every pot: Pot { widths.has(pot) == (packing.stock(order, pot) > 0) }
+}
+
 pub fn read_catalogue(text: Str) -> Catalogue {
   claim if succeeds {
     read_rows<Pot>(text) returns rows and is_catalogue_of(rows, result)
@@ -112,13 +127,28 @@ pub fn read_order(text: Str, catalogue: Catalogue, most_of_a_model: Size = 1 << 
 
 // The catalogue's bellies are only read if a jar is ordered.
 pub fn read_widths(catalogue_csv: Str, order: Quantities) -> Widths {
+  claim if succeeds {
+    covers_order(result, order)
+      and every pot, width in result { has_width(pot, width, catalogue_csv) }
+  }
+
+  // It only refuses an ordered jar that has no good belly.
+  claim if fails {
+    any pot, quantity in order {
+      quantity > 0 and every width: Length { not has_width(pot, width, catalogue_csv) }
+    }
+  }
+
   ordered_pots = order.keys().filter(pot => order[pot] > 0)
   var bellies = Map<Model, Length>(), widths = Widths()
   if ordered_pots.first_where(pot => pot.is_jar()) is some(jar) {
     bellies = read_bellies(catalogue_csv) catch e { fail bad_jar(jar, e.message) }
   }
 
-  for pot in ordered_pots {
+  for at, pot in ordered_pots {
+    invariant every each: Pot { widths.has(each) == ordered_pots[..at].has(each) }
+    invariant every each, width in widths { has_width(each, width, catalogue_csv) }
+
     widths[pot] = if pot.is_jar() { belly_of(pot, bellies) } else { pot.top }
   }
 

@@ -1,11 +1,17 @@
 // Loads one pallet, a layer at a time.
 import ./layers { Circle, Deck, Layer, Measure, Radius, is_on_deck, spans }
+import ./nests { Rules }
 import ./pots { Grams, Length, Padding, Pot }
 
 const board_mm = 20
 const max_nests = 1000
 
 pub data Limits { deck: Deck, height: Measure, load_grams: Grams, padding: Padding }
+
+// No nest is made taller or heavier than a pallet can take.
+pub fn Limits.nest_rules(self, lifting_grams: Grams) -> Rules {
+  Rules { padding: @padding, lifting_grams: min(lifting_grams, @load_grams), max_height: @height }
+}
 
 pub table Misfit | adjective: Str {
   too_wide       | "wide"
@@ -15,6 +21,12 @@ pub table Misfit | adjective: Str {
 
 // Says why a pot of this width wouldn't go on an empty pallet by itself.
 pub fn Limits.misfit(self, pot: Pot, width: Length) -> Misfit? {
+  claim (result is none)
+    == (width + width % 2 <= @deck.length
+      and width + width % 2 <= @deck.width
+      and pot.height <= @height
+      and pot.grams <= @load_grams)
+
   if width.round_up(2) > min(@deck.length, @deck.width) { return :too_wide }
   if pot.height > @height { return :too_tall }
   if pot.grams > @load_grams { return :too_heavy }

@@ -1,57 +1,150 @@
-// Writes a loading plan, and checks each pallet's list through the old reader.
+// Makes a loading plan, writes it, and checks each pallet's list through the old reader.
 import ./lists
 import ./loading { Block }
+import ./meaning { spelled }
 import ./nests { Nest }
-import ./old_module { Entry }
+import ./old_module { Entry, OldModule }
 import ./orders { Widths }
 import ./packing { Batch }
-import ./pallets { Limits, Outline, Pallet, Waiting }
+import ./pallets { Limits, Outline, Pallet, Waiting, fits_alone }
+import ./plan_meaning { is_true_outline, own_list, spelled_block }
 
-// Each nest has to fit on an empty pallet.
-pub fn checked_plan(batches: [Batch], widths: Widths, limits: Limits) -> Text {
-  whole = lists.entries_for(batches)
-  blocks = loading.load(waiting_for(batches, widths), limits)
+// Each place on a pallet names a line of `whole`, which is the list for the whole order.
+pub type Plan { pub readonly whole: List<Entry>, pub readonly blocks: List<Block> }
+  claim is_writable(@whole) and every block in @blocks { has_lines_of(block.pallet, @whole) }
 
-  var text = ""
-  for block in blocks {
-    text.add(format_block(block, whole, lists.checked_text(own_entries(block.pallet, whole))))
-  }
-
-  pallet_count = blocks.sum(block => i128(block.copies))
-  text + "SHIPMENT {pallet_count} pallets {lists.format_totals(whole)}\n"
+spec fn is_writable(entries: [Entry]) -> Bool {
+  every entry in entries { 1 <= entry.models.size <= nests.max_pots }
 }
 
-fn waiting_for(batches: [Batch], widths: Widths) -> List<Waiting> {
-  List.filled_by(batches.size, line => Waiting {
-    outline: outline_of(batches[line].nest, line, widths),
-    copies: batches[line].copies,
-  })
+spec fn has_lines_of(pallet: Pallet, whole: [Entry]) -> Bool {
+  every place in pallet.places { place.outline.line < whole.size }
+}
+
+pub spec fn fits_empty_pallet(nest: Nest, widths: Widths, limits: Limits) -> Bool {
+  nest.rules.lifting_grams <= limits.load_grams
+    and nest.rules.max_height is some(most)
+    and most <= limits.height
+    and every pot in nest.pots {
+      widths.get(pot) is some(width) and limits.misfit(pot, width) is none
+    }
+}
+
+pub fn Plan.new(batches: [Batch], widths: Widths, limits: Limits) -> Plan {
+  proved require every batch in batches { fits_empty_pallet(batch.nest, widths, limits) }
+  claim terminates
+  claim meaning.describes_all(result.whole, batches)
+  claim plan_meaning.is_loading(result, limits)
+  claim plan_meaning.has_true_outlines(result, widths)
+
+  whole = lists.entries_for(batches)
+  var queue = List<Waiting>()
+  for line, batch in batches {
+    invariant every waiting in queue {
+      waiting.copies > 0
+        and waiting.taken == 0
+        and fits_alone(waiting.outline, limits)
+        and is_true_outline(waiting.outline, whole, widths)
+    }
+
+    invariant every each in 0..batches.size {
+      loading.copies_of(queue, each) == if each < line { batches[each].copies } else { 0 }
+    }
+
+    queue.push(Waiting {
+      outline: outline_of(batch.nest, line, widths, limits),
+      copies: batch.copies,
+    })
+  }
+
+  blocks = loading.load(queue, limits)
+  prove every model: Text {
+    plan_meaning.on_pallets(blocks, whole, model) == meaning.listed(whole, model)
+  } by {
+    plan_meaning.every_pot_is_listed(blocks, whole, model)
+  }
+
+  Plan { whole, blocks }
 }
 
 // The widest pot may be any of them, since a flared one can stand in a narrower straight one.
-fn outline_of(nest: Nest, line: Size, widths: Widths) -> Outline {
+fn outline_of(nest: Nest, line: Size, widths: Widths, limits: Limits) -> Outline {
+  proved require fits_empty_pallet(nest, widths, limits)
+  claim fits_alone(result, limits)
+  claim result.line == line and result.height == nest.height() and result.grams == nest.grams()
+  claim every pot in nest.pots { widths[pot] <= 2 * result.radius }
+
   width = nest.pots.map(pot => widths[pot]).max() else panic("a nest is never empty")
   Outline { line, radius: width.ceil_div(2), height: nest.height(), grams: nest.grams() }
 }
 
+pub fn Plan.checked_text(self) -> Text {
+  claim if succeeds { result.bytes == plan_meaning.spelled_plan(self) }
+
+  // The old reader has found in each pallet's list just the nests that are placed on it.
+  claim if succeeds {
+    every block in @blocks {
+      any OldModule.read(list) returned found {
+        found == own_list(block.pallet, @whole) and list.bytes == spelled(found)
+      }
+    }
+  }
+
+  claim if fails { lists.checked_text failed _ }
+
+  var text = ""
+  for at, block in @blocks {
+    invariant text.bytes == @blocks[..at].flat_map(done => spelled_block(done, @whole))
+    invariant every done in @blocks[..at] {
+      any OldModule.read(list) returned found {
+        found == own_list(done.pallet, @whole) and list.bytes == spelled(found)
+      }
+    }
+
+    list = lists.checked_text(own_entries(block.pallet, @whole))
+    text.add(format_block(block, @whole, list))
+  }
+
+  pallet_count = @blocks.sum(block => i128(block.copies))
+  text + "SHIPMENT {pallet_count} pallets {lists.format_totals(@whole)}\n"
+}
+
 // Returns the whole list's lines for the nests on one pallet, with the number that it has of each.
 fn own_entries(pallet: Pallet, whole: [Entry]) -> List<Entry> {
+  proved require is_writable(whole) and has_lines_of(pallet, whole)
+  claim result == own_list(pallet, whole) and is_writable(result)
+
   var counts = List.filled(whole.size, 0), own = List<Entry>()
-  for place in pallet.places { counts[place.outline.line] += 1 }
+  for at, place in pallet.places {
+    invariant every line, count in counts {
+      count == pallet.places[..at].count(done => done.outline.line == line)
+    }
+
+    counts[place.outline.line] += 1
+  }
+
   for line, entry in whole {
+    invariant own == own_list(pallet, whole[..line]) and is_writable(own)
+
     if counts[line] > 0 { own.push(Entry { ..entry, copies: counts[line] }) }
   }
 
   own
 }
 
-fn format_block(block: Block, whole: [Entry], own_list: Str) -> Text {
+fn format_block(block: Block, whole: [Entry], list: Str) -> Text {
+  proved require is_writable(whole) and has_lines_of(block.pallet, whole)
+  proved require list.bytes == spelled(own_list(block.pallet, whole))
+  claim result.bytes == spelled_block(block, whole)
+
   places = block.pallet.places
-  var text = "{block.copies} x PALLET {block.pallet.top}mm {block.pallet.grams}g\n"
+  var layers = ""
   for at, place in places {
-    if at == 0 or place.level != places[at - 1].level { text.add("LAYER {place.level}mm\n") }
-    text.add("{place.x},{place.y} {lists.format_nest(whole[place.outline.line])}\n")
+    invariant layers.bytes == plan_meaning.spelled_places(places[..at], whole)
+
+    if at == 0 or place.level != places[at - 1].level { layers.add("LAYER {place.level}mm\n") }
+    layers.add("{place.x},{place.y} {lists.format_nest(whole[place.outline.line])}\n")
   }
 
-  text + "{own_list}\n"
+  "{block.copies} x PALLET {block.pallet.top}mm {block.pallet.grams}g\n{layers}{list}\n"
 }

@@ -1,7 +1,7 @@
 import ./layers { Deck }
 import ./lists { CheckFailure }
 import ./nests { Rules }
-import ./old_module { Item, OldModule }
+import ./old_module { Item }
 import ./pots { Pot }
 import ./samples { pot }
 
@@ -16,8 +16,9 @@ const usual = Limits {
 fn tube(model: pots.Model, top: pots.Length) -> Pot { pot(model, height: 300, base: top - 20, top) }
 
 fn plan_for(lines: [(Pot, Size)], limits: Limits = usual) -> Text {
-  batches = packing.pack(Map.of_pairs(copy lines), Rules { padding: 10, lifting_grams: 25_000 })
-  checked_plan(batches, Map.of(lines, ((each, _)) => (each, each.top)), limits)
+  rules = Rules { padding: 10, lifting_grams: 25_000, max_height: limits.height }
+  batches = packing.pack(Map.of_pairs(copy lines), rules)
+  Plan(batches, Map.of(lines, ((each, _)) => (each, each.top)), limits).checked_text()
 }
 
 expect plan_for([]) == "SHIPMENT 0 pallets 0 nests 0 pots\n"

@@ -1,10 +1,13 @@
-// The rules in NOTES.md, as they apply to a printed list. Only claims use this module.
+// The rules in NOTES.md, as they apply to a printed list or plan. Only claims use this module.
 import ./meaning { describes, describes_all, listed, wanted }
 import ./nests { Nest, Rules }
 import ./old_module { Entry }
-import ./orders { Catalogue, OrderLine, ordered }
+import ./orders { Catalogue, OrderLine, Widths, has_width, ordered }
 import ./packing { Batch, Quantities }
-import ./pots { Pot }
+import ./pallets { Limits }
+import ./plan_meaning { has_true_outlines, is_loading }
+import ./plans { Plan }
+import ./pots { Grams, Pot }
 
 // The list has as many of each model as the order's lines add up to, and every nest keeps the
 // rules.
@@ -37,6 +40,35 @@ pub spec fn is_right_line(
   }
 }
 
+// The pallets are safely loaded with the nests of a right list, by the catalogue's widths.
+pub spec fn is_right_plan(
+  plan: Plan,
+  catalogue_csv: Str,
+  order_csv: Str,
+  lifting_grams: Int,
+  limits: Limits,
+) -> Bool {
+  opaque
+
+  is_right_list(
+    plan.whole,
+    catalogue_csv,
+    order_csv,
+    limits.padding,
+    min(lifting_grams, limits.load_grams),
+  )
+    and is_loading(plan, limits)
+    and any widths: Widths {
+      has_true_outlines(plan, widths) and are_true_widths(widths, catalogue_csv)
+    }
+}
+
+pub spec fn are_true_widths(widths: Widths, catalogue_csv: Str) -> Bool {
+  orders.read_rows<Pot>(catalogue_csv) returns rows and every pot, width in widths {
+    has_width(pot, width, catalogue_csv) and any row in rows { row.1 == pot }
+  }
+}
+
 // The same rules, for an order that has already been read.
 pub spec fn is_list_for(entries: [Entry], order: Quantities, rules: Rules) -> Bool {
   (every model: Text { listed(entries, model) == wanted(order, model) })
@@ -45,6 +77,20 @@ pub spec fn is_list_for(entries: [Entry], order: Quantities, rules: Rules) -> Bo
         describes(entry, nest) and nest.rules == rules and every pot in nest.pots { order.has(pot) }
       }
     })
+}
+
+pub spec fn is_plan_for(
+  plan: Plan,
+  order: Quantities,
+  widths: Widths,
+  rules: Rules,
+  limits: Limits,
+) -> Bool {
+  opaque
+
+  is_list_for(plan.whole, order, rules)
+    and is_loading(plan, limits)
+    and has_true_outlines(plan, widths)
 }
 
 pub proof fn from_packing(batches: [Batch], order: Quantities, rules: Rules) {
@@ -74,4 +120,45 @@ pub proof fn from_files(
       is_right_list(entries, catalogue_csv, order_csv, rules.padding, rules.lifting_grams)
     }
   }
+
+  if orders.read_rows<Pot>(catalogue_csv) returns pot_rows {
+    prove every pot, _ in order {
+      any row in pot_rows { row.1 == pot }
+    }
+
+    prove every entries: List<Entry> {
+      if is_list_for(entries, order, rules) {
+        every entry in entries {
+          is_right_line(entry, pot_rows, rules.padding, rules.lifting_grams)
+        }
+      }
+    }
+  }
+}
+
+pub proof fn plan_from_files(
+  catalogue_csv: Str,
+  order_csv: Str,
+  catalogue: Catalogue,
+  order: Quantities,
+  widths: Widths,
+  lifting_grams: Grams,
+  limits: Limits,
+) {
+  require orders.read_rows<Pot>(catalogue_csv) returns rows
+    and orders.is_catalogue_of(rows, catalogue)
+  require orders.read_rows<OrderLine>(order_csv) returns lines
+    and orders.is_order_of(lines, catalogue, order)
+  require orders.covers_order(widths, order)
+    and every pot, width in widths { has_width(pot, width, catalogue_csv) }
+
+  spec rules = limits.nest_rules(lifting_grams)
+  claim every plan: Plan {
+    if is_plan_for(plan, order, widths, rules, limits) {
+      is_right_plan(plan, catalogue_csv, order_csv, lifting_grams, limits)
+    }
+  }
+
+  from_files(catalogue_csv, order_csv, catalogue, order, rules)
+  prove are_true_widths(widths, catalogue_csv)
 }
