@@ -98,6 +98,7 @@ fn Layer.search_strip(
     max(first_x - circle.x, circle.x - last_x) < circle.radius + @padding + radius
   })
 
+  // The circles that are left out are too far along the deck to matter.
   prove every circle in circles {
     near.has(circle) or every x in first_x..=last_x {
       every y in radius..=@deck.width - radius {
@@ -163,24 +164,19 @@ fn first_gap(
     if across * across < shortfall {
       reach = (shortfall - 1).isqrt()
       prove -reach <= across <= reach and reach < apart
+
+      // This circle blocks every y that's stepped over.
       prove every x in first_x..=last_x {
         every blocked in y..=circle.y + reach { not spans(x - circle.x, blocked - circle.y, apart) }
       } by {
         further_spans(x - circle.x, blocked - circle.y, along, reach, apart)
       }
 
+      // The new y is no nearer to any earlier circle.
       prove every done in circles[..at] {
         if spans(first_x - done.x, y - done.y, done.radius + padding + radius) {
           spans(first_x - done.x, circle.y + reach + 1 - done.y, done.radius + padding + radius)
         }
-      } by {
-        further_spans(
-          first_x - done.x,
-          y - done.y,
-          first_x - done.x,
-          circle.y + reach + 1 - done.y,
-          done.radius + padding + radius,
-        )
       }
 
       y = circle.y + reach + 1

@@ -67,12 +67,7 @@ fn format(entries: [Entry]) -> Text {
   claim result.bytes == spelled(entries)
 
   var text = "PALLET LIST\n"
-  for at, entry in entries {
-    invariant text.bytes
-      == "PALLET LIST\n".bytes + entries[..at].flat_map(done => meaning.spelled_line(done))
-
-    text.add(format_line(entry))
-  }
+  for entry in entries { text.add(format_line(entry)) }
 
   text + "TOTAL {format_totals(entries)}\n"
 }

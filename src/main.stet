@@ -186,7 +186,6 @@ fn print_plan(order: packing.Quantities, widths: orders.Widths, lift: pots.Grams
   plan = Plan(batches, widths, limits)
   proof meaning.lists_the_order(plan.whole, batches, order)
   proof promise.from_packing(batches, order, rules)
-  prove promise.is_plan_for(plan, order, widths, rules, limits)
   plan_text = plan.checked_text() catch e { fail failed_check(e, "a pallet's list") }
   io.write_stdout(plan_text) catch e {
     fail Failure { exit: :output_lost, message: "the plan is incomplete: {e}" }

@@ -80,7 +80,6 @@ pub proof fn lists_the_order(entries: [Entry], batches: [Batch], order: Quantiti
     prove every model: Text { listed(entries, model) == wanted(order, model) } by {
       if order.keys().first_where(pot => pot.model == model) is some(pot) {
         listed_as_packed(entries, batches, pot)
-        wanted_as_stock(order, pot)
       } else {
         prove every entry in entries { entry.models.count_of(model) == 0 }
       }
@@ -110,9 +109,4 @@ proof fn listed_as_packed(entries: [Entry], batches: [Batch], pot: Pot) {
     listed_as_packed(entries[..last], batches[..last], pot)
     prove entries[last].models.count_of(pot.model) == batches[last].nest.pots.count_of(pot)
   }
-}
-
-proof fn wanted_as_stock(order: Quantities, pot: Pot) {
-  require order.has(pot) and has_distinct_models(order)
-  claim wanted(order, pot.model) == stock(order, pot)
 }

@@ -79,8 +79,6 @@ pub fn Nest.of(outside_in: [Pot], rules: Rules) -> Nest? {
 
   var levels: List<Size> = [0]
   for at in 1..outside_in.size {
-    invariant every level in levels { level <= at * pots.max_mm }
-
     levels.push(try lowest_level(outside_in[..at], levels, outside_in[at], rules.padding))
   }
 

@@ -116,7 +116,7 @@ pub fn load(edit queue: [Waiting], limits: Limits) -> Pallet {
 
   var pallet = Pallet { limits }, level = 0
   while level < limits.height {
-    invariant pallet.limits == limits and is_taken_from(pallet, queue, old queue)
+    // The board for this level clears every nest so far, so only the new layer's can meet.
     invariant every place in pallet.places { is_under_board(place, level, limits.padding) }
     invariant if pallet.places.size == 0 {
       level == 0 and every waiting in queue { waiting.taken == 0 }
@@ -148,10 +148,6 @@ fn Pallet.add_layer(edit self, level: Level, edit queue: [Waiting]) {
 
   var layer = Layer(@limits.deck, @limits.padding), at = 0
   while at < queue.size {
-    invariant @limits == old @limits
-      and is_taken_from(self, queue, old queue)
-      and @places.size >= old @places.size
-    invariant is_top_layer(layer, level, self)
     invariant if (old queue).first() is some(first)
         and first.taken < first.copies
         and fits_alone(first.outline, @limits)

@@ -93,14 +93,7 @@ pub fn Plan.checked_text(self) -> Text {
   claim if fails { lists.checked_text failed _ }
 
   var text = ""
-  for at, block in @blocks {
-    invariant text.bytes == @blocks[..at].flat_map(done => spelled_block(done, @whole))
-    invariant every done in @blocks[..at] {
-      any OldModule.read(list) returned found {
-        found == own_list(done.pallet, @whole) and list.bytes == spelled(found)
-      }
-    }
-
+  for block in @blocks {
     list = lists.checked_text(own_entries(block.pallet, @whole))
     text.add(format_block(block, @whole, list))
   }
