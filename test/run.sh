@@ -32,9 +32,15 @@ test ! -s out
 expect_exit 2 "$PROGRAM" catalogue.csv missing --padding 10 --lift 30
 expect_text err 'no such file or folder'
 
+plan='catalogue.csv order.csv --padding 10 --lift 30 --pallet 1200x800x1800 --load 600'
+expect_exit 0 "$PROGRAM" $plan
+expect_text out 'SHIPMENT 1 pallets 8 nests 30 pots'
+
 if [ -w /dev/full ]; then
   expect_exit 3 sh -c '"$PROGRAM" catalogue.csv order.csv --padding 10 --lift 30 > /dev/full'
   expect_text err 'the list is incomplete'
+  expect_exit 3 sh -c "\"\$PROGRAM\" $plan > /dev/full"
+  expect_text err 'the plan is incomplete'
 fi
 
 expect_exit 0 "$PROGRAM" --help
