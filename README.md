@@ -1,5 +1,6 @@
 # nestpots
-Works out which terracotta pots in an order can travel inside others, and prints the packing list.
+Works out which terracotta pots in an order can travel inside others, and prints the packing list
+or a plan for loading the nests onto pallets.
 It replaces the writer in legacy/pallet_list.py, which only nests identical pots, and checks every
 list through that module's reader before printing it.
 
@@ -26,10 +27,51 @@ best possible packing. A pot has to be at least half inside its holder, or a qua
 its own model, so with thick padding the list can have more nests than the old writer's.
 
 A jar, whose mouth is narrower than the inside of its base, always travels by itself, since the
-catalogue doesn't give its belly.
+catalogue doesn't give its shape.
 
-It exits with 1 if a pot is too heavy by itself, 2 for bad input, 3 if the list couldn't be written
-out, and 4 if the list failed its check.
+It exits with 1 if a pot is too heavy by itself or doesn't fit on an empty pallet, 2 for bad input,
+3 if the list or plan couldn't be written out, and 4 if a list failed its check.
+
+## Loading pallets
+With `--pallet LENGTHxWIDTHxHEIGHT` and `--load KG`, it prints a loading plan instead of the list.
+Each measure is from 1 to 3,000 mm, and HEIGHT is the most that the load may stand above the deck.
+`--load` is the most that one pallet's pots may weigh. No nest is made taller or heavier than that.
+
+    $ tmp/main examples/catalogue.csv examples/order.csv --padding 10 --lift 30 \
+        --pallet 1200x800x1800 --load 600
+    1 x PALLET 1586mm 169300g
+    LAYER 0mm
+    300,300 CONCA-60[VASO-40[CIOTOLA-35[VASO-20]]]
+    877,498 CONCA-60[VASO-40[CIOTOLA-35[VASO-20]]]
+    LAYER 500mm
+    300,300 CONCA-60[VASO-40[VASO-30]]
+    802,549 VASO-50[VASO-50[VASO-30[VASO-20]]]
+    897,150 CILINDRO-30[VASO-30[VASO-30[VASO-20]]]
+    LAYER 1077mm
+    200,200 VASO-40[VASO-40[VASO-30[VASO-30]]]
+    150,557 CILINDRO-30[VASO-20[VASO-20[VASO-20]]]
+    446,463 CILINDRO-30[VASO-20[VASO-20]]
+    PALLET LIST
+    2 x CONCA-60[VASO-40[CIOTOLA-35[VASO-20]]] 470mm 29700g
+    1 x CONCA-60[VASO-40[VASO-30]] 450mm 29200g
+    1 x VASO-50[VASO-50[VASO-30[VASO-20]]] 547mm 29300g
+    1 x VASO-40[VASO-40[VASO-30[VASO-30]]] 509mm 20400g
+    1 x CILINDRO-30[VASO-30[VASO-30[VASO-20]]] 509mm 13500g
+    1 x CILINDRO-30[VASO-20[VASO-20[VASO-20]]] 360mm 9300g
+    1 x CILINDRO-30[VASO-20[VASO-20]] 320mm 8200g
+    TOTAL 8 nests 30 pots
+
+    SHIPMENT 1 pallets 8 nests 30 pots
+
+Identical pallets in a row share a block, which has their number, and one pallet's highest top and
+weight. Then come its layers, each with its level and its nests' centres, and its own list. A centre
+is `x,y` from one corner, with x along LENGTH. The last line counts every copy.
+
+From above, a nest is a circle as wide as its widest rim, or a jar's belly, rounded up to even. Each
+layer goes once through the waiting nests, widest first and then in the list's order. It takes each
+that fits, at the least x and then the least y, with the padding between circles. The next layer
+stands on a 20 mm board, which is the padding above the highest top. A pallet has at most 1,000
+nests, and is full when a new layer would take none.
 
 ## Input
 Both files are CSV with a header, and a row is one line. A file is refused if any cell has a line
@@ -48,13 +90,15 @@ but a jar is taken to be round, with straight sides and a collar at the top.
 | `rim_height_mm` | From the top of the rim to its underside |
 | `wall_mm` | The thickness of the sides and of the floor |
 | `weight_g` | One pot's weight |
+| `belly_mm` | Optional. A jar's greatest width, which is at least its base and its top. A plan needs it for each jar that's ordered, and nothing else reads it |
 
 ## How sure it is
 The proofs begin at the rows that are read from the two files and the options that are read from the
-command line. They end at the bytes that are written out. `is_right_list` in src/promise.stet says
-what a right list is, and the claims on `run` and `main` say that nothing else is printed.
+command line. They end at the bytes that are written out. `is_right_list` and `is_right_plan` in
+src/promise.stet say what a right list and a right plan are, and the claims on `run` and `main` say
+that nothing else is printed.
 
-**Proved,** of every list that's printed:
+**Proved,** of every list that's printed, and of a plan's lists taken together:
 - It has as many of each model as the order's lines add up to, and no other pot.
 - Each line spells out a nest of the catalogue's pots from the outside in, with the sum of their
   weights and the height of its highest rim. The last line has the right totals.
@@ -65,28 +109,40 @@ what a right list is, and the claims on `run` and `main` say that nothing else i
 - Each pot sits as low as it can: at any lower millimetre, it would lack that padding.
 - No nest has more than four pots, or is over the stated lifting weight.
 
+**Proved,** of every plan that's printed:
+- Every ordered pot is on exactly one pallet, and each pallet's list has just the nests placed on it.
+- Each nest lies within the deck, by the rim of every pot in it and by a jar's belly.
+- A nest is at least the padding from every other in its layer, and from the boards above it.
+- No pallet is empty, is higher or heavier than allowed, or has more than 1,000 nests. Its heading
+  has its highest top and its pots' weight, and the last line has the right totals.
+
 **Proved,** of every run:
-- It prints at most one list. Apart from `--help`, it only exits with 0 once that's written.
+- It prints at most one list or plan. Apart from `--help`, it only exits with 0 once that's written.
 - If the options and the rows can be read, it prints a list unless a model is listed twice or is
   unknown, there are more than 2^56 of one, an ordered pot is too heavy by itself, the old reader
-  disagrees, or the write fails.
-- The packing ends, and never panics. None of the rest of this program's Stet code overflows or
-  indexes out of range either. That leaves out running out of memory, the libraries' own code, and
-  the Python. If the Python crashes, the run ends in a panic, with no list.
+  disagrees, or the write fails. A plan is also refused if an ordered jar has no good belly, or an
+  ordered pot doesn't fit on an empty pallet, and for nothing else.
+- The packing ends, and never panics, and the loading ends. None of the rest of this program's Stet
+  code overflows or indexes out of range either. That leaves out running out of memory, the
+  libraries' own code, and the Python. If the Python crashes, the run ends in a panic, with no list.
 
 **Checked on every run:** the old reader accepts the list, and finds in it the planned nests and the
-ordered number of each model. It's proved that a list is only printed after that check.
+ordered number of each model. In a plan, it accepts each pallet's list, and finds in it the nests
+placed on that pallet. It's proved that a list or a plan is only printed after those checks.
 
 **Only tested:**
-- Turning a file's text into rows (`read_rows`), and the command line into options. Generated files,
-  in every layout that NOTES.md allows, have to give back each of their rows, and be refused if
-  a cell has a line break. So it's tested, and not proved, that no line is dropped or read as part
-  of another.
+- Turning a file's text into rows (`read_rows`) and bellies (`read_bellies`), and the command line
+  into options. Generated files, in every layout that NOTES.md allows, have to give back each of
+  their rows, and be refused if a cell has a line break. So it's tested, and not proved, that no line
+  is dropped or read as part of another.
 - The messages, and which exit code each failure has.
 - All of the Python, and that its limit on brackets is the same as ours.
 - The quality of the packing: that it nests what it can in the order described above, whatever the
   order of the lines. It takes no more nests or floor than the old writer, if that too keeps to the
   padding and only nests a pot that's at least a quarter inside.
+- That the loading follows the order described above: which nest goes where, the level of each
+  layer, and which pallets share a block. It's compared with a model that tries every millimetre.
 
 An order with 1,000 models takes under a second, whatever its quantities, and one with 5,000 takes up
-to about ten.
+to about ten. A plan for 200 models on 1200x800x1800 pallets takes a tenth of a second for ordinary
+pots, and up to about three seconds for pots so small that each pallet takes 1,000 nests.
