@@ -1,7 +1,10 @@
 # Notes
 
 ## Open questions
-None.
+- Should the straw count toward `--lift` and `--load`? The ticket for `--straw` only speaks of the
+  weights that are printed, and `--load` was first described as the weight of a pallet's pots. It
+  counts toward both, since otherwise a nest or a pallet could break rule 5 or 13. So `--straw` can
+  change which pots share a nest, and add nests or pallets.
 
 ## Rules that must always hold
 1. Every pot that I ordered is on the list exactly once, and no other pot is. In a plan, it's on
@@ -9,7 +12,7 @@ None.
 2. A pot goes inside another only when the padding fits at its base and at the outer pot's rim.
 3. No two pots in a nest touch: there's room for the straw all the way up, and under every part.
 4. No nest has more levels of brackets than the pallet format allows.
-5. No nest weighs more than I said we can lift.
+5. No nest weighs more than I said we can lift, with its straw.
 6. A nest's height on the list is the height of its highest rim, with each pot as low as it can go.
 7. I never get a list that the old reader refuses, or reads as something else. That goes for each
    pallet's list too.
@@ -19,11 +22,15 @@ None.
     model.
 11. Each pallet's list has just the nests placed on it.
 12. No nest overhangs the deck, or is closer than the padding to another nest or to the board above.
-13. No pallet is higher or heavier than I allowed.
+13. No pallet is higher or heavier than I allowed, with the straw in its nests.
+14. Every nest's and pallet's weight that's printed counts the straw of each nested pot exactly once.
+15. Without `--straw`, or with 0, every list and plan is as it was before there was such an option.
 
 ## Other rules
 - A pot holds one pot, which may hold another, up to four in all. None stand side by side.
-- Straw has no weight. A nest's height is only limited in a plan.
+- Each pot that's inside another adds `--straw` grams to its nest, whatever its model and even if the
+  padding is 0. Straw between nests, boards and posts have no weight.
+- A nest's height is only limited in a plan.
 - A jar is a pot whose mouth is narrower than the inside of its base. It's listed as a nest of one,
   in its place by its rim's width.
 - Only the same model code counts as a pot's own model, even if another has the same measures.
