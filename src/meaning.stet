@@ -4,11 +4,13 @@ import ./old_module { Entry }
 import ./packing { Batch, Quantities, is_packing_of, packed, stock }
 import ./pots { Pot }
 
-// The line has this nest's models from the outside in, its weight, and its highest rim's height.
+// The line has this nest's models from the outside in, its weight with one lot of straw for each
+// pot that's inside another, and its highest rim's height.
 pub spec fn describes(entry: Entry, nest: Nest) -> Bool {
   entry.models.size == nest.pots.size
     and (every at, pot in nest.pots { entry.models[at] == pot.model })
-    and entry.grams == nest.pots.sum(pot => pot.grams)
+    and entry.grams
+      == nest.pots.sum(pot => pot.grams) + (nest.pots.size - 1) * nest.rules.straw_grams
     and (every at, pot in nest.pots { nest.levels[at] + pot.height <= entry.height_mm })
     and (any at, pot in nest.pots { nest.levels[at] + pot.height == entry.height_mm })
 }

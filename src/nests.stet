@@ -1,12 +1,17 @@
 // A nest of pots, one inside the next. The claims on Nest mean that no unsafe one can be made.
 import ./gaps
-import ./pots { Grams, Length, Padding, Pot }
+import ./pots { Grams, Length, Padding, Pot, StrawGrams }
 
 // The pallet format allows three levels of brackets.
 pub const max_pots = 4
 
 // Only a nest that's to go on a pallet has a `max_height`.
-pub data Rules { padding: Padding, lifting_grams: Grams, max_height: Length? = none }
+pub data Rules {
+  padding: Padding,
+  lifting_grams: Grams,
+  straw_grams: StrawGrams = 0,
+  max_height: Length? = none,
+}
 
 pub fn Rules.allows_height(self, height: Int) -> Bool {
   if @max_height is some(most) { height <= most } else { true }
@@ -20,7 +25,7 @@ pub type Nest {
 }
   claim 1 <= @pots.size <= 4
   claim @levels.size == @pots.size and @levels[0] == 0
-  claim @pots.sum(pot => pot.grams) <= @rules.lifting_grams
+  claim @pots.sum(pot => pot.grams) + (@pots.size - 1) * @rules.straw_grams <= @rules.lifting_grams
   claim if @rules.max_height is some(most) {
     every at, pot in @pots { @levels[at] + pot.height <= most }
   }
@@ -74,7 +79,7 @@ pub fn Nest.of(outside_in: [Pot], rules: Rules) -> Nest? {
   }
 
   if not (1 <= outside_in.size <= max_pots) { return none }
-  if outside_in.sum(pot => pot.grams) > rules.lifting_grams { return none }
+  if grams_with_straw(outside_in, rules.straw_grams) > rules.lifting_grams { return none }
   if outside_in.size > 1 and outside_in.any(pot => pot.is_jar()) { return none }
 
   var levels: List<Size> = [0]
@@ -162,4 +167,11 @@ pub fn Nest.height(self) -> Int {
   highest
 }
 
-pub fn Nest.grams(self) -> Int { @pots.sum(pot => pot.grams) }
+pub fn Nest.grams(self) -> Int { grams_with_straw(@pots, @rules.straw_grams) }
+
+// Every pot but the outermost has straw round it.
+fn grams_with_straw(outside_in: [Pot], straw_grams: StrawGrams) -> Int {
+  proved require 1 <= outside_in.size <= max_pots
+
+  outside_in.sum(pot => pot.grams) + (outside_in.size - 1) * straw_grams
+}

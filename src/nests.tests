@@ -27,6 +27,19 @@ test "a nest may weigh exactly the lifting weight" {
   expect Nest.of([planter(), planter()], Rules { ..usual, lifting_grams: 1999 }) is none
 }
 
+test "each pot that's inside another adds one lot of straw, whatever the padding" {
+  (size, grams) = each((1, 1000), (2, 2150), (3, 3300), (4, 4450))
+  rules = Rules { ..usual, padding: each(0, 10), straw_grams: 150 }
+  expect Nest.of(List.filled(size, planter()), rules)?.grams() == grams
+}
+
+test "the straw has to be lifted too, but a pot by itself has none" {
+  rules = Rules { ..usual, straw_grams: 150 }
+  expect Nest.of([planter(), planter()], Rules { ..rules, lifting_grams: 2150 }) is not none
+  expect Nest.of([planter(), planter()], Rules { ..rules, lifting_grams: 2149 }) is none
+  expect Nest.of([planter()], Rules { ..rules, lifting_grams: 1000 }) is not none
+}
+
 test "a nest may be exactly as tall as its limit" {
   expect Nest.of([planter(), planter()], Rules { ..usual, max_height: 380 }) is not none
   expect Nest.of([planter(), planter()], Rules { ..usual, max_height: 379 }) is none

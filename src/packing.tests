@@ -27,6 +27,13 @@ test "a light pot uses the weight that a wider one would exceed" {
     == ["2 x LARGE LARGE SMALL SMALL", "1 x LARGE MEDIUM MEDIUM", "1 x MEDIUM MEDIUM MEDIUM MEDIUM"]
 }
 
+test "a pot whose straw would make a nest too heavy goes in another" {
+  order = [(large(), Size(2)), (small(), Size(2))]  // They weigh just 25 kg.
+  expect plan(order) == ["1 x LARGE LARGE SMALL SMALL"]
+  expect plan(order, Rules { ..usual, straw_grams: 1 }) == ["1 x LARGE LARGE SMALL", "1 x SMALL"]
+  expect plan(order, Rules { ..usual, straw_grams: 3001 }) == ["1 x LARGE SMALL SMALL", "1 x LARGE"]
+}
+
 test "a small pot uses the height that a wider one would exceed" {
   expect plan([(medium(), 3), (small(), 1)], Rules { ..usual, max_height: 380 })
     == ["1 x MEDIUM MEDIUM SMALL", "1 x MEDIUM"]
@@ -99,7 +106,7 @@ fn nests_one_by_one(order: Quantities, rules: Rules) -> List<List<Pot>> {
     var inside: List<Pot> = [heap.remove(0)], passed_over = List<Pot>()
     for each in heap {
       tries = List.filled_by(inside.size + 1, at => inside[..at] + [each] + inside[at..])
-      if tries.last_where(tried => Nest.of(tried, rules) is not none) is some(larger) {
+      if tries.last_where(tried => is_allowed(tried, rules)) is some(larger) {
         inside = copy larger
       } else {
         passed_over.push(each)
@@ -113,16 +120,30 @@ fn nests_one_by_one(order: Quantities, rules: Rules) -> List<List<Pot>> {
   made
 }
 
+// This weighs the pots and their straw itself, and only asks Nest about their shapes.
+fn is_allowed(outside_in: [Pot], rules: Rules) -> Bool {
+  grams = outside_in[0].grams + outside_in[1..].sum(each => each.grams + rules.straw_grams)
+  grams <= rules.lifting_grams
+    and Nest.of(outside_in, Rules { ..rules, lifting_grams: 1_000_000_000 }) is not none
+}
+
 test "batches are what packing one nest at a time would give" (
   lines: List<(Sketch, Detail)>,
   padding: Detail,
   spare_kilograms: Detail,
   headroom: Detail?,
+  straw: Detail,
 ) {
   order = order_of(lines.first_items(6))
   tallest = order.keys().map(each => each.height).max() else 1
   max_height = headroom.map(spare => pots.Length(tallest + 20 * spare))
-  rules = Rules { padding, lifting_grams: 16_000 + 2000 * spare_kilograms, max_height }
+  rules = Rules {
+    padding,
+    lifting_grams: 16_000 + 2000 * spare_kilograms,
+    straw_grams: 250 * straw,
+    max_height,
+  }
+
   expect pack(order, rules).flat_map(batch => List.filled(batch.copies, batch.nest.pots))
     == nests_one_by_one(order, rules)
 }

@@ -10,6 +10,9 @@ pub type Length = Int where 1 <= it <= max_mm, "must be from 1 to 100,000 mm"
 pub type Padding = Int where 0 <= it <= max_mm, "must be from 0 to 100,000 mm"
 pub type Grams = Int where 1 <= it <= 1_000_000_000, "must be from 1 to 1,000,000,000 g"
 
+// The weight of the straw that goes round one pot when it's put inside another.
+pub type StrawGrams = Int where 0 <= it <= 10_000, "must be from 0 to 10,000 g"
+
 type Level = Int where 0 <= it <= max_mm
 
 // A length with the padding on both sides added or taken away.
