@@ -1,4 +1,5 @@
-// nestpots CATALOGUE ORDER --padding MM --lift KG [--pallet LENGTHxWIDTHxHEIGHT --load KG]
+// nestpots CATALOGUE ORDER --padding MM --lift KG [--straw GRAMS]
+//   [--pallet LENGTHxWIDTHxHEIGHT --load KG]
 //
 // Prints the packing list for an order of pots, or a plan for loading them onto pallets.
 must only panic explicitly
@@ -16,7 +17,7 @@ import ./packing
 import ./pallets { Limits }
 import ./plan_meaning
 import ./plans { Plan }
-import ./pots { Padding }
+import ./pots { Grams, Padding, StrawGrams }
 import ./promise
 
 type Thousandths = Decimal(3)
@@ -40,12 +41,13 @@ PalletSize is FromText {
 
 // Nests an order of pots, and prints its packing list or a plan for loading pallets.
 data Options {
-  catalogue: cli.File,  // CSV with each model's measures and weight
-  order: cli.File,      // CSV with the columns model and quantity
-  padding: Padding,     // the least straw between two pots, in millimetres
-  lift: Kilograms,      // the most that a nest may weigh, in kilograms
-  pallet: PalletSize?,  // print a loading plan for this deck and height of load, in millimetres
-  load: Kilograms?,     // the most that one pallet's pots may weigh, in kilograms
+  catalogue: cli.File,    // CSV with each model's measures and weight
+  order: cli.File,        // CSV with the columns model and quantity
+  padding: Padding,       // the least straw between two pots, in millimetres
+  lift: Kilograms,        // the most that a nest may weigh with straw, in kilograms
+  straw: StrawGrams = 0,  // the weight of the straw round each nested pot, in grams
+  pallet: PalletSize?,    // print a loading plan for this deck and height of load, in millimetres
+  load: Kilograms?,       // the most that one pallet's nests may weigh with straw, in kilograms
 } where (pallet is none) == (load is none), "--pallet and --load have to be given together"
 
 Options is cli.Cli {
@@ -53,6 +55,7 @@ Options is cli.Cli {
   order as "ORDER",
   padding as "--padding MM",
   lift as "--lift KG",
+  straw as "--straw GRAMS",
   pallet as "--pallet LENGTHxWIDTHxHEIGHT",
   load as "--load KG"
 }
@@ -151,7 +154,13 @@ fn print_list(order: packing.Quantities, rules: Rules) {
   }
 }
 
-fn print_plan(order: packing.Quantities, widths: orders.Widths, lift: pots.Grams, limits: Limits) {
+fn print_plan(
+  order: packing.Quantities,
+  widths: orders.Widths,
+  lift: Grams,
+  straw: StrawGrams,
+  limits: Limits,
+) {
   proved require meaning.has_distinct_models(order) and orders.covers_order(widths, order)
 
   // All that's printed is a plan for this order, whose lists have passed their check.
@@ -162,7 +171,7 @@ fn print_plan(order: packing.Quantities, widths: orders.Widths, lift: pots.Grams
     any Plan.checked_text(checked) returned text {
       bytes == text.bytes
         and bytes == plan_meaning.spelled_plan(checked)
-        and promise.is_plan_for(checked, order, widths, limits.nest_rules(lift), limits)
+        and promise.is_plan_for(checked, order, widths, limits.nest_rules(lift, straw), limits)
     }
   }
 
@@ -180,7 +189,7 @@ fn print_plan(order: packing.Quantities, widths: orders.Widths, lift: pots.Grams
     }
   }
 
-  rules = limits.nest_rules(lift)
+  rules = limits.nest_rules(lift, straw)
   batches = packing.pack(order, rules) catch e { fail too_heavy(e, rules) }
   proof meaning.only_ordered_pots(batches, order)
   plan = Plan(batches, widths, limits)
@@ -209,7 +218,9 @@ fn run(options: Options) {
             and identical(order_file, options.order)
             and bytes == text.bytes
             and bytes == meaning.spelled(entries)
-            and promise.is_right_list(entries, catalogue_csv, order_csv, options.padding, grams)
+            and promise.is_right_list(
+              entries, catalogue_csv, order_csv, options.padding, grams, options.straw,
+            )
         }
       }
     }
@@ -224,7 +235,7 @@ fn run(options: Options) {
             and identical(order_file, options.order)
             and bytes == plan_meaning.spelled_plan(plan)
             and options.limits() is some(stated)
-            and promise.is_right_plan(plan, catalogue_csv, order_csv, grams, stated)
+            and promise.is_right_plan(plan, catalogue_csv, order_csv, grams, options.straw, stated)
         }
       }
     }
@@ -245,7 +256,7 @@ fn run(options: Options) {
   order_text = read_text(options.order)
   order = orders.read_order(order_text, catalogue) catch e { fail bad_input(options.order, e) }
 
-  lift = options.lift.units
+  (lift, straw) = (options.lift.units, options.straw)
   prove lift == grams
   if options.limits() is some(limits) {
     widths = orders.read_widths(catalogue_text, order) catch e {
@@ -253,17 +264,17 @@ fn run(options: Options) {
     }
 
     proof promise.plan_from_files(
-      catalogue_text, order_text, catalogue, order, widths, lift, limits,
+      catalogue_text, order_text, catalogue, order, widths, lift, straw, limits,
     )
     prove every plan: Plan {
-      if promise.is_plan_for(plan, order, widths, limits.nest_rules(lift), limits) {
-        promise.is_right_plan(plan, catalogue_text, order_text, grams, limits)
+      if promise.is_plan_for(plan, order, widths, limits.nest_rules(lift, straw), limits) {
+        promise.is_right_plan(plan, catalogue_text, order_text, grams, straw, limits)
       }
     }
 
-    print_plan(order, widths, lift, limits)
+    print_plan(order, widths, lift, straw, limits)
   } else {
-    rules = Rules { padding: options.padding, lifting_grams: lift }
+    rules = Rules { padding: options.padding, lifting_grams: lift, straw_grams: straw }
     proof promise.from_files(catalogue_text, order_text, catalogue, order, rules)
     print_list(order, rules)
   }

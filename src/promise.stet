@@ -7,7 +7,7 @@ import ./packing { Batch, Quantities }
 import ./pallets { Limits }
 import ./plan_meaning { has_true_outlines, is_loading }
 import ./plans { Plan }
-import ./pots { Grams, Pot }
+import ./pots { Grams, Pot, StrawGrams }
 
 // The list has as many of each model as the order's lines add up to, and every nest keeps the
 // rules.
@@ -17,13 +17,16 @@ pub spec fn is_right_list(
   order_csv: Str,
   padding: Int,
   lifting_grams: Int,
+  straw_grams: Int,
 ) -> Bool {
   opaque
 
   orders.read_rows<Pot>(catalogue_csv) returns rows
     and orders.read_rows<OrderLine>(order_csv) returns lines
     and (every model: Text { listed(entries, model) == ordered(lines, model) })
-    and (every entry in entries { is_right_line(entry, rows, padding, lifting_grams) })
+    and (every entry in entries {
+      is_right_line(entry, rows, padding, lifting_grams, straw_grams)
+    })
 }
 
 // The claims on Nest say that its pots have their padding, and sit as low as they can.
@@ -32,11 +35,15 @@ pub spec fn is_right_line(
   rows: [(Int, Pot)],
   padding: Int,
   lifting_grams: Int,
+  straw_grams: Int,
 ) -> Bool {
   entry.copies >= 1 and entry.models.size <= 4 and entry.grams <= lifting_grams and any nest: Nest {
-    describes(entry, nest) and nest.rules.padding == padding and every pot in nest.pots {
-      any row in rows { row.1 == pot }
-    }
+    describes(entry, nest)
+      and nest.rules.padding == padding
+      and nest.rules.straw_grams == straw_grams
+      and every pot in nest.pots {
+        any row in rows { row.1 == pot }
+      }
   }
 }
 
@@ -46,6 +53,7 @@ pub spec fn is_right_plan(
   catalogue_csv: Str,
   order_csv: Str,
   lifting_grams: Int,
+  straw_grams: Int,
   limits: Limits,
 ) -> Bool {
   opaque
@@ -56,6 +64,7 @@ pub spec fn is_right_plan(
     order_csv,
     limits.padding,
     min(lifting_grams, limits.load_grams),
+    straw_grams,
   )
     and is_loading(plan, limits)
     and any widths: Widths {
@@ -117,7 +126,9 @@ pub proof fn from_files(
     and orders.is_order_of(lines, catalogue, order)
   claim every entries: List<Entry> {
     if is_list_for(entries, order, rules) {
-      is_right_list(entries, catalogue_csv, order_csv, rules.padding, rules.lifting_grams)
+      is_right_list(
+        entries, catalogue_csv, order_csv, rules.padding, rules.lifting_grams, rules.straw_grams,
+      )
     }
   }
 
@@ -129,7 +140,7 @@ pub proof fn from_files(
     prove every entries: List<Entry> {
       if is_list_for(entries, order, rules) {
         every entry in entries {
-          is_right_line(entry, pot_rows, rules.padding, rules.lifting_grams)
+          is_right_line(entry, pot_rows, rules.padding, rules.lifting_grams, rules.straw_grams)
         }
       }
     }
@@ -143,6 +154,7 @@ pub proof fn plan_from_files(
   order: Quantities,
   widths: Widths,
   lifting_grams: Grams,
+  straw_grams: StrawGrams,
   limits: Limits,
 ) {
   require orders.read_rows<Pot>(catalogue_csv) returns rows
@@ -152,10 +164,10 @@ pub proof fn plan_from_files(
   require orders.covers_order(widths, order)
     and every pot, width in widths { has_width(pot, width, catalogue_csv) }
 
-  spec rules = limits.nest_rules(lifting_grams)
+  spec rules = limits.nest_rules(lifting_grams, straw_grams)
   claim every plan: Plan {
     if is_plan_for(plan, order, widths, rules, limits) {
-      is_right_plan(plan, catalogue_csv, order_csv, lifting_grams, limits)
+      is_right_plan(plan, catalogue_csv, order_csv, lifting_grams, straw_grams, limits)
     }
   }
 
