@@ -38,7 +38,7 @@ def jar():
     return rng.randint(80, 600), base, base + 19, 20, 25, 10, 1000
 
 
-def pack_and_audit(make_pot, most):
+def pack_and_audit(make_pot, most, straw=0):
     pots = {f"P{number}": make_pot() for number in range(MODELS)}
     order = Counter({model: rng.randint(1, most) for model in pots})
     Path("catalogue.csv").write_text(
@@ -49,7 +49,7 @@ def pack_and_audit(make_pot, most):
         "model,quantity\n" + "".join(f"{model},{quantity}\n" for model, quantity in order.items())
     )
 
-    options = ["--padding", "10", "--lift", str(LIFTING_KG)]
+    options = ["--padding", "10", "--lift", str(LIFTING_KG), "--straw", str(straw)]
     command = [os.environ["PROGRAM"], "catalogue.csv", "order.csv", *options]
     entries = pallet_list.read(subprocess.check_output(command, text=True))
 
@@ -61,7 +61,8 @@ def pack_and_audit(make_pot, most):
             for holder, model in zip(entry.models, entry.models[1:])
         )
         assert max(heights) <= entry.height_mm <= heights[0] + sticking_out, entry
-        assert entry.grams == sum(pots[model][-1] for model in entry.models), entry
+        outer, *nested = (pots[model][-1] for model in entry.models)
+        assert entry.grams == outer + sum(grams + straw for grams in nested), entry
         assert entry.grams <= LIFTING_KG * 1000, entry
         for model in entry.models:
             listed[model] += entry.copies
@@ -73,3 +74,4 @@ assert pack_and_audit(varied_pot, most=5) < 0.5
 assert pack_and_audit(varied_pot, most=1_000_000_000) < 0.5
 assert pack_and_audit(tube, most=5) == 1
 assert pack_and_audit(jar, most=5) == 1
+assert pack_and_audit(varied_pot, most=1_000_000_000, straw=10_000) < 1

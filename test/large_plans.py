@@ -20,6 +20,7 @@ import pallet_list
 MODELS = int(sys.argv[1]) if len(sys.argv) > 1 else 200
 PALLET = sys.argv[2] if len(sys.argv) > 2 else "1200x800x1800"
 LENGTH, WIDTH, HEIGHT = map(int, PALLET.split("x"))
+LIFTING_KG = 40
 LOAD_KG = 600
 COLUMNS = "model,height_mm,base_mm,top_mm,rim_width_mm,rim_height_mm,wall_mm,weight_g,belly_mm\n"
 rng = random.Random(1)
@@ -65,7 +66,7 @@ def audit_layer(circles, padding):
             assert (x2 - x) ** 2 + (y2 - y) ** 2 >= (radius + radius2 + padding) ** 2
 
 
-def audit_block(block, pots, padding, measures_gaps):
+def audit_block(block, pots, padding, straw, measures_gaps):
     """Returns the number of pallets, and the lines of each one's list."""
     drawing, own_list = block.split("PALLET LIST\n")
     heading, *layers = drawing.split("LAYER ")
@@ -88,11 +89,14 @@ def audit_block(block, pots, padding, measures_gaps):
     assert placed == {nest: entry.copies for nest, entry in by_nest.items()}
     assert placed.total() <= 1000
     assert top == level - padding - 20 <= HEIGHT
-    assert grams == sum(e.copies * pots[m][-2] for e in entries for m in e.models) <= LOAD_KG * 1000
+    for entry in entries:
+        outer, *nested = (pots[model][-2] for model in entry.models)
+        assert entry.grams == outer + sum(each + straw for each in nested) <= LIFTING_KG * 1000
+    assert grams == sum(entry.copies * entry.grams for entry in entries) <= LOAD_KG * 1000
     return copies, entries
 
 
-def plan_and_audit(make_pot, padding):
+def plan_and_audit(make_pot, padding, straw=0):
     made = {f"P{number}": make_pot(number) for number in range(MODELS)}
     pots = {model: pot for model, (pot, _) in made.items()}
     order = Counter({model: quantity for model, (_, quantity) in made.items()})
@@ -103,7 +107,8 @@ def plan_and_audit(make_pot, padding):
         "model,quantity\n" + "".join(f"{model},{quantity}\n" for model, quantity in order.items())
     )
 
-    options = f"--padding {padding} --lift 40 --pallet {PALLET} --load {LOAD_KG}".split()
+    options = f"--padding {padding} --lift {LIFTING_KG} --straw {straw}".split()
+    options += f"--pallet {PALLET} --load {LOAD_KG}".split()
     started = time.monotonic()
     command = [os.environ["PROGRAM"], "catalogue.csv", "order.csv", *options]
     *blocks, last_line = subprocess.check_output(command, text=True).split("\n\n")
@@ -112,7 +117,7 @@ def plan_and_audit(make_pot, padding):
     pallets, nests, listed = 0, 0, Counter()
     for at, block in enumerate(blocks):
         # Measuring every gap would take Python minutes.
-        copies, entries = audit_block(block, pots, padding, measures_gaps=at % 20 == 0)
+        copies, entries = audit_block(block, pots, padding, straw, measures_gaps=at % 20 == 0)
         pallets += copies
         for entry in entries:
             nests += copies * entry.copies
@@ -126,3 +131,5 @@ plan_and_audit(varied_pot, padding=10)
 plan_and_audit(thimble, padding=1)
 plan_and_audit(saucer, padding=1)
 plan_and_audit(jar_for_every_gap, padding=0)
+plan_and_audit(varied_pot, padding=10, straw=10_000)
+plan_and_audit(thimble, padding=1, straw=300)
