@@ -21,6 +21,11 @@ straight down. Square to a sloping wall, the straw can be up to 30% thinner. `--
 that a nest may weigh, in kilograms. Each line has a number of identical nests, the pots in one from
 the outside in, and its height and weight.
 
+`--straw GRAMS` is the weight of the straw round one pot that's inside another. It's a whole number
+from 0 to 10,000, and is 0 if it's left out. A nest of four weighs its pots and three lots of straw,
+and a pot by itself has none. The straw counts toward `--lift` and `--load`, so it can change which
+pots share a nest, and add nests or pallets.
+
 The widest pot that's left starts each nest. It takes its own model first, and then the widest
 others that fit, each as low as its padding allows. That saves floor space, but isn't always the
 best possible packing. A pot has to be at least half inside its holder, or a quarter inside one of
@@ -35,7 +40,8 @@ It exits with 1 if a pot is too heavy by itself or doesn't fit on an empty palle
 ## Loading pallets
 With `--pallet LENGTHxWIDTHxHEIGHT` and `--load KG`, it prints a loading plan instead of the list.
 Each measure is from 1 to 3,000 mm, and HEIGHT is the most that the load may stand above the deck.
-`--load` is the most that one pallet's pots may weigh. No nest is made taller or heavier than that.
+`--load` is the most that one pallet's nests may weigh, with the straw in them. No nest is made
+taller or heavier than that.
 
     $ tmp/main examples/catalogue.csv examples/order.csv --padding 10 --lift 30 \
         --pallet 1200x800x1800 --load 600
@@ -100,21 +106,23 @@ that nothing else is printed.
 
 **Proved,** of every list that's printed, and of a plan's lists taken together:
 - It has as many of each model as the order's lines add up to, and no other pot.
-- Each line spells out a nest of the catalogue's pots from the outside in, with the sum of their
-  weights and the height of its highest rim. The last line has the right totals.
+- Each line spells out a nest of the catalogue's pots from the outside in, with the height of its
+  highest rim. Its weight is that of its pots, plus the stated straw once for each pot that's inside
+  another. The last line has the right totals.
 - A pot has the stated padding beside it at every millimetre of height, and straight under its base,
   its wall and its rim, against every pot around it.
 - At least half of a pot is below its holder's rim, or a quarter if they have the same model code.
 - A jar is alone in its nest.
 - Each pot sits as low as it can: at any lower millimetre, it would lack that padding.
-- No nest has more than four pots, or is over the stated lifting weight.
+- No nest has more than four pots, or is over the stated lifting weight with its straw.
 
 **Proved,** of every plan that's printed:
 - Every ordered pot is on exactly one pallet, and each pallet's list has just the nests placed on it.
 - Each nest lies within the deck, by the rim of every pot in it and by a jar's belly.
 - A nest is at least the padding from every other in its layer, and from the boards above it.
 - No pallet is empty, is higher or heavier than allowed, or has more than 1,000 nests. Its heading
-  has its highest top and its pots' weight, and the last line has the right totals.
+  has its highest top and the sum of its nests' weights, straw included, which is the weight that's
+  held to `--load`. The last line has the right totals.
 
 **Proved,** of every run:
 - It prints at most one list or plan. Apart from `--help`, it only exits with 0 once that's written.
@@ -139,7 +147,8 @@ placed on that pallet. It's proved that a list or a plan is only printed after t
 - All of the Python, and that its limit on brackets is the same as ours.
 - The quality of the packing: that it nests what it can in the order described above, whatever the
   order of the lines. It takes no more nests or floor than the old writer, if that too keeps to the
-  padding and only nests a pot that's at least a quarter inside.
+  padding and only nests a pot that's at least a quarter inside, and the straw has no weight.
+- That `--straw 0` gives the same list or plan as leaving it out, and as before there was the option.
 - That the loading follows the order described above: which nest goes where, the level of each
   layer, and which pallets share a block. It's compared with a model that tries every millimetre.
 
