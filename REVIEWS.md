@@ -1,0 +1,41 @@
+# Reviews
+
+## 2027-01-09, of db11357
+**No bug found.**
+
+### For the owner to decide
+The program does as its tickets say in each of these, but each could hurt. The worst is first.
+
+1. **A pot with a belly and a wide mouth is taken to have straight sides, even if the catalogue gives
+   its belly.** It's only a jar if its mouth is narrower than the inside of its base, and a jar on a
+   narrow foot isn't. I added `belly_mm` to the example catalogue's columns, with the row
+   `ORCIO,600,300,400,40,40,20,30000,700`, and used `--padding 10 --lift 50`. Both runs exit with 0
+   and no warning.
+   - One ORCIO and one CONCA-60 give `1 x CONCA-60[ORCIO] 641mm 49000g`. The belly is 700 mm, and the
+     CONCA-60's mouth is 520.
+   - Two ORCIO with `--pallet 1200x800x1800 --load 600` stand at `200,200` and `290,600`. Both
+     overhang the deck by 150 mm, and their bellies overlap by 290.
+
+   Should any pot whose `belly_mm` is more than its top count as a jar?
+2. **A file that's cut short in its last number is read as if it were whole.** Without its last three
+   bytes, the example catalogue gives CILINDRO-30 a weight of 60 g. One of those and one CONCA-60, with
+   `--padding 10 --lift 20`, give `1 x CONCA-60[CILINDRO-30] 450mm 19060g`, which really weighs 25 kg.
+   The only sign is that the last line has no line ending, and files typed by hand often have none
+   either. Should that be refused, or warned of?
+3. **The straw counts toward `--lift` and `--load`,** which is still the open question in NOTES.md.
+   With `--straw 150`, the README's example takes 9 nests instead of 8. That's the safer reading.
+
+### What I tried
+- About 3,700 random small orders, as lists and as plans, with jars, ties, twin models, straw and tight
+  limits. Each matched, byte for byte, a separate model that tries every millimetre, one nest and one
+  pallet at a time. The model first needed one rule that README.md didn't give: a rim is kept the
+  padding from the edge of a mouth, either across or up. It errs toward more straw.
+- Each option at its limits, just past them, repeated and misspelt. Nests and pallets exactly at
+  `--lift`, `--load` and the pallet's size, and a gram or a millimetre over.
+- Numbers such as `1.000`, `1,000`, `1e3` and `010`, model codes such as `TOTAL`, `-` and `007`, and
+  missing or bad bellies. Files with a byte order mark, Latin-1, UTF-16, stray CRs, ditto marks, a
+  second header, a 5 MB cell, 20,000 columns and a million lines.
+- Files that were swapped, piped in or reached by a link, a closed or full output, six runs at once,
+  another `pallet_list.py` on the Python path, and a missing main.foreign.
+- Speed, with quantities up to a billion. Lists for 5,000 models took up to 3.6 s. Plans for 200 models
+  took up to 1.9 s on 1200x800x1800 pallets, and 3.6 s on the largest.
