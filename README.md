@@ -104,35 +104,42 @@ command line. They end at the bytes that are written out. `is_right_list` and `i
 src/promise.stet say what a right list and a right plan are, and the claims on `run` and `main` say
 that nothing else is printed.
 
+The proofs take any pot but a jar to have straight sides. A pot with a belly only counts as a jar if
+its mouth is narrower than the inside of its base. One with a wider mouth has its `belly_mm` ignored,
+so it may be nested where it won't fit, overhang the deck or touch another nest, with no warning.
+
 **Proved,** of every list that's printed, and of a plan's lists taken together:
 - It has as many of each model as the order's lines add up to, and no other pot.
 - Each line spells out a nest of the catalogue's pots from the outside in, with the height of its
   highest rim. Its weight is that of its pots, plus the stated straw once for each pot that's inside
   another. The last line has the right totals.
 - A pot has the stated padding beside it at every millimetre of height, and straight under its base,
-  its wall and its rim, against every pot around it.
+  its wall and its rim, against every pot around it. Its rim is also that far from the edge of each
+  of their mouths, either across or up.
+- Each pot sits as low as it can: at any lower millimetre, it would lack some of that padding.
 - At least half of a pot is below its holder's rim, or a quarter if they have the same model code.
 - A jar is alone in its nest.
-- Each pot sits as low as it can: at any lower millimetre, it would lack that padding.
 - No nest has more than four pots, or is over the stated lifting weight with its straw.
 
 **Proved,** of every plan that's printed:
 - Every ordered pot is on exactly one pallet, and each pallet's list has just the nests placed on it.
 - Each nest lies within the deck, by the rim of every pot in it and by a jar's belly.
 - A nest is at least the padding from every other in its layer, and from the boards above it.
-- No pallet is empty, is higher or heavier than allowed, or has more than 1,000 nests. Its heading
-  has its highest top and the sum of its nests' weights, straw included, which is the weight that's
-  held to `--load`. The last line has the right totals.
+- No pallet is empty, has more than 1,000 nests, is higher than allowed, or is over `--load` with
+  the straw in its nests.
+- A pallet's heading has its highest top and the sum of its nests' weights, straw included. The last
+  line has the right totals.
 
 **Proved,** of every run:
 - It prints at most one list or plan. Apart from `--help`, it only exits with 0 once that's written.
 - If the options and the rows can be read, it prints a list unless a model is listed twice or is
   unknown, there are more than 2^56 of one, an ordered pot is too heavy by itself, the old reader
-  disagrees, or the write fails. A plan is also refused if an ordered jar has no good belly, or an
-  ordered pot doesn't fit on an empty pallet, and for nothing else.
-- The packing ends, and never panics, and the loading ends. None of the rest of this program's Stet
-  code overflows or indexes out of range either. That leaves out running out of memory, the
-  libraries' own code, and the Python. If the Python crashes, the run ends in a panic, with no list.
+  disagrees, or the write fails.
+- A plan is only refused for those reasons and two more: an ordered jar has no good belly, or an
+  ordered pot doesn't fit on an empty pallet.
+- The packing and the loading always finish, and the packing never crashes. Nothing in this program's
+  Stet code overflows or indexes out of range. That leaves out running out of memory, the libraries'
+  own code, and the Python. If the Python crashes, so does the run, with no list.
 
 **Checked on every run:** the old reader accepts the list, and finds in it the planned nests and the
 ordered number of each model. In a plan, it accepts each pallet's list, and finds in it the nests
@@ -143,6 +150,7 @@ placed on that pallet. It's proved that a list or a plan is only printed after t
   into options. Generated files, in every layout that NOTES.md allows, have to give back each of
   their rows, and be refused if a cell has a line break. So it's tested, and not proved, that no line
   is dropped or read as part of another.
+- That no other pot is mistaken for a jar, and so left by itself or refused for having no belly.
 - The messages, and which exit code each failure has.
 - All of the Python, and that its limit on brackets is the same as ours.
 - The quality of the packing: that it nests what it can in the order described above, whatever the
