@@ -39,3 +39,40 @@ The program does as its tickets say in each of these, but each could hurt. The w
   another `pallet_list.py` on the Python path, and a missing main.foreign.
 - Speed, with quantities up to a billion. Lists for 5,000 models took up to 3.6 s. Plans for 200 models
   took up to 1.9 s on 1200x800x1800 pallets, and 3.6 s on the largest.
+
+## 2027-01-09, second review, of 2b21de1
+**No bug found.** The three cases above are still open.
+
+### For the owner to decide
+The worst is first. The first two use the example catalogue and `--padding 10 --lift 30`, and exit
+with 0 and no warning.
+
+1. **A thousands comma can pass for a separator.** Under the header `model,quantity,note`, the
+   hand-typed row `VASO-20,1,000` gives `1 x VASO-20 180mm 1100g`, since `000` is read as the note.
+   It's valid CSV, and needs two slips, the comma and the missing last cell. Either alone is refused.
+   Should a cell of just three digits, straight after a quantity, be refused?
+2. **An order whose lines end in U+2028 or U+0085 can pass for an empty one.** With either after
+   `model,quantity,note` and after `VASO-20,2,a`, the whole file is read as its header, and the list is
+   `TOTAL 0 nests 0 pots`. The ticket only calls LF and CR line breaks, and such files are rare.
+3. **Some plans are slower than the last paragraph of README.md suggests.** Neither order is a likely
+   one. Both use `--padding 1 --lift 30 --load 600`.
+   - 200 models on 1200x800x1800 pallets took 5.5 s, where README.md says up to about three, and the
+     ticket "a few". The slowest in test/large_plans.py took 3.4 s here. Model i, from 0 to 199, has a
+     top of 20 × 25^(i/199), half of that for its base and height, a quarter for its grams, 1 for its
+     other measures, and a quantity of 10^(9 − 6i/199) − 1, all rounded down.
+   - 5,000 models on 1200x800x540 pallets took 54 s, and 1,000 took 1.9 s. Model i has the measures
+     `400,200+i%7,400+i%5,20,30,12,1000`, and a random quantity of up to a billion.
+
+### What I tried
+- 300 orders of 30 to 200 models, with jars, ties and straw, on three sizes of pallet. The nests of
+  each list were loaded by a separate model that tries every millimetre, a pallet at a time. All the
+  plans matched byte for byte. They had 6,914 pallets, of which 19 reached 1,000 nests.
+- The true distance between the two pots of 58,000 nests, from their printed heights. The least was
+  71% of the padding, so the README's "up to 30% thinner" held.
+- A search of 320 orders for the slowest plan of 200 models, and plans for 1,000 and 5,000 models.
+- Signals while it works and while it writes, its Python process killed, a slow non-blocking pipe, and
+  an output file that can't grow. It never exited with 0 without the whole plan.
+- An empty environment, other locales, Python's own variables, closed standard streams, the program
+  reached by a link on the PATH, and file names with accents, Latin-1 or a line break.
+- Broken UTF-8 and control characters at a line's end, `sep=;`, a totals row, files joined end to end,
+  one file as both catalogue and order, and a list given as the order.
