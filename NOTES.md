@@ -1,10 +1,7 @@
 # Notes
 
 ## Open questions
-- Should the straw count toward `--lift` and `--load`? The ticket for `--straw` only speaks of the
-  weights that are printed, and `--load` was first described as the weight of a pallet's pots. It
-  counts toward both, since otherwise a nest or a pallet could break rule 5 or 13. So `--straw` can
-  change which pots share a nest, and add nests or pallets.
+None.
 
 ## Rules that must always hold
 1. Every pot that I ordered is on the list exactly once, and no other pot is. In a plan, it's on
