@@ -53,5 +53,5 @@ None.
   599 mm is too wide for a deck of 599.
 - `--pallet` takes only digits and a small `x`.
 - `belly_mm` is written like the catalogue's other measures, so one of 3,001 mm is valid, and too
-  wide for any pallet. Two columns of that name are only refused when a jar's belly is needed.
-- If several pots can't be loaded, or several jars lack a good belly, the message names one of them.
+  wide for any pallet. Two columns of that name always refuse the catalogue.
+- If several pots can't be loaded, or lack a good belly, the message names one of them.

@@ -246,7 +246,8 @@ fn run(options: Options) {
     read_text failed _
       or orders.read_catalogue failed _
       or orders.read_order failed _
-      or orders.read_widths failed _
+      or orders.check_bellies failed _
+      or orders.widths_of failed _
       or print_list failed _
       or print_plan failed _
   }
@@ -255,14 +256,12 @@ fn run(options: Options) {
   catalogue = orders.read_catalogue(catalogue_text) catch e { fail bad_input(options.catalogue, e) }
   order_text = read_text(options.order)
   order = orders.read_order(order_text, catalogue) catch e { fail bad_input(options.order, e) }
+  orders.check_bellies(order) catch e { fail bad_input(options.catalogue, e) }
 
   (lift, straw) = (options.lift.units, options.straw)
   prove lift == grams
   if options.limits() is some(limits) {
-    widths = orders.read_widths(catalogue_text, order) catch e {
-      fail bad_input(options.catalogue, e)
-    }
-
+    widths = orders.widths_of(order) catch e { fail bad_input(options.catalogue, e) }
     proof promise.plan_from_files(
       catalogue_text, order_text, catalogue, order, widths, lift, straw, limits,
     )

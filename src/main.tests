@@ -448,7 +448,7 @@ test "a jar takes the room of its belly" with scenarios {
 
 test "a jar with no belly refuses a plan, before any pot that doesn't fit, but not a list"
     with scenarios {
-  problem = "ORCIO-90 is a jar, and its belly_mm isn't a whole number from 1 to 100,000"
+  problem = "ORCIO-90 is a jar, and a plan needs its belly_mm"
   command = "catalogue order --padding 10 --lift 70"
   with_files(() => {
     write_file("catalogue", with_jars)
@@ -459,6 +459,30 @@ test "a jar with no belly refuses a plan, before any pot that doesn't fit, but n
     }
 
     expect run_command(command).stdout.ends_with("TOTAL 2 nests 2 pots\n")
+  })
+}
+
+// The example catalogue has no bellies, and this adds a pot with a wide mouth that has one.
+fn with_orcio(belly: Str) -> Text {
+  rows = catalogue.utf8_lossy().replace("\n", ",\n").replace("weight_g,", "weight_g,belly_mm")
+  "{rows}ORCIO,600,300,400,40,40,20,30000,{belly}\n"
+}
+
+const euro_pallet = "--pallet 1200x800x1800 --load 600"
+
+test "an ordered pot's bad belly refuses a list or a plan, before any pot that's too heavy"
+    with scenarios {
+  (belly, problem) = each(
+    ("70 cm", "isn't a whole number from 1 to 100,000"),
+    ("399", "is less than its base or its top"),
+  )
+  with_files(() => {
+    write_file("catalogue", with_orcio(belly))
+    write_file("order", "model,quantity\nORCIO,1\nCONCA-60,1\n")
+    for options in ["--lift 50", "--lift 1", "--lift 50 {euro_pallet}"] {
+      expect run_command("catalogue order --padding 10 {options}")
+        == refusal(2, "catalogue: the belly_mm of ORCIO {problem}")
+    }
   })
 }
 

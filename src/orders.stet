@@ -3,6 +3,7 @@ import csv
 import ./meaning { wanted }
 import ./packing { Quantities }
 import ./pots { Length, Model, Pot }
+import ./records
 
 pub type Catalogue = Map<Model, Pot>
 
@@ -14,13 +15,6 @@ OrderLine is csv.Csv
 
 // How wide each ordered pot is from above: a jar at its belly, and any other pot at its rim.
 pub type Widths = Map<Pot, Length>
-
-// The belly stays as text here, since it may be anything in a row where it isn't needed.
-data BellyRow { model: Model, belly_mm: Text }
-BellyRow is csv.Csv
-
-data Belly { belly_mm: Length }
-Belly is csv.Csv
 
 pub data BadInput { message: Text }
 
@@ -47,15 +41,18 @@ pub spec fn is_order_of(
     and (every model: Text { wanted(order, model) == ordered(lines, model) })
 }
 
-pub spec fn has_width(pot: Pot, width: Int, catalogue_csv: Str) -> Bool {
+// If the catalogue gives the pot a belly, it's a valid measure, and at least its base and its top.
+pub spec fn has_good_belly(pot: Pot) -> Bool {
+  pot.belly is :unstated or (pot.belly is :stated(belly) and belly >= pot.base and belly >= pot.top)
+}
+
+pub spec fn has_good_bellies(order: Quantities) -> Bool {
+  every pot, quantity in order { quantity == 0 or has_good_belly(pot) }
+}
+
+pub spec fn has_width(pot: Pot, width: Int) -> Bool {
   width >= max(pot.base, pot.top)
-    and if pot.is_jar() {
-      read_bellies(catalogue_csv) returns bellies
-        and bellies.get(pot.model) is some(belly)
-        and belly == width
-    } else {
-      width == pot.top
-    }
+    and if pot.is_jar() { pot.belly is :stated(belly) and belly == width } else { width == pot.top }
 }
 
 pub spec fn covers_order(widths: Widths, order: Quantities) -> Bool {
@@ -125,79 +122,72 @@ pub fn read_order(text: Str, catalogue: Catalogue, most_of_a_model: Size = 1 << 
   order
 }
 
-// The catalogue's bellies are only read if a jar is ordered.
-pub fn read_widths(catalogue_csv: Str, order: Quantities) -> Widths {
+pub fn check_bellies(order: Quantities) {
+  claim succeeds == has_good_bellies(order)
+
+  for pot, quantity in order {
+    if quantity == 0 { continue }
+    match pot.belly {
+      :unstated => {}
+      :stated(belly) if belly >= max(pot.base, pot.top) => {}
+      :stated(_) => fail bad_belly(pot, "is less than its base or its top")
+      :unreadable => fail bad_belly(pot, "isn't a whole number from 1 to 100,000")
+    }
+  }
+}
+
+fn bad_belly(pot: Pot, problem: Str) -> BadInput {
+  BadInput { message: "the belly_mm of {pot.model} {problem}" }
+}
+
+pub fn widths_of(order: Quantities) -> Widths {
+  proved require has_good_bellies(order)
   claim if succeeds {
-    covers_order(result, order)
-      and every pot, width in result { has_width(pot, width, catalogue_csv) }
+    covers_order(result, order) and every pot, width in result { has_width(pot, width) }
   }
 
-  // It only refuses an ordered jar that has no good belly.
+  // It only refuses an ordered jar that has no belly.
   claim if fails {
-    any pot, quantity in order {
-      quantity > 0 and every width: Length { not has_width(pot, width, catalogue_csv) }
-    }
+    any pot, quantity in order { quantity > 0 and pot.is_jar() and pot.belly is :unstated }
   }
 
   ordered_pots = order.keys().filter(pot => order[pot] > 0)
-  var bellies = Map<Model, Length>(), widths = Widths()
-  if ordered_pots.first_where(pot => pot.is_jar()) is some(jar) {
-    bellies = read_bellies(catalogue_csv) catch e { fail bad_jar(jar, e.message) }
-  }
-
+  var widths = Widths()
   for at, pot in ordered_pots {
     invariant every each: Pot { widths.has(each) == ordered_pots[..at].has(each) }
-    invariant every each, width in widths { has_width(each, width, catalogue_csv) }
+    invariant every each, width in widths { has_width(each, width) }
 
-    widths[pot] = if pot.is_jar() { belly_of(pot, bellies) } else { pot.top }
+    widths[pot] = if pot.is_jar() { belly_of(pot) } else { pot.top }
   }
 
   widths
 }
 
-fn belly_of(jar: Pot, bellies: Map<Model, Length>) -> Length {
-  belly = bellies.get(jar.model)
-    else fail bad_jar(jar, "its belly_mm isn't a whole number from 1 to 100,000")
-  if belly < max(jar.base, jar.top) {
-    fail bad_jar(jar, "its belly_mm is less than its base or its top")
-  }
-
+fn belly_of(jar: Pot) -> Length {
+  :stated(belly) = jar.belly
+    else fail BadInput { message: "{jar.model} is a jar, and a plan needs its belly_mm" }
   belly
-}
-
-fn bad_jar(jar: Pot, problem: Str) -> BadInput {
-  BadInput { message: "{jar.model} is a jar, and {problem}" }
-}
-
-// Returns the belly of each model that has a valid one.
-pub fn read_bellies(catalogue_csv: Str) -> Map<Model, Length> {
-  rows = read_table<BellyRow>(catalogue_csv, csv.column_names<Pot>()) catch csv.ParseError(e) {
-    fail BadInput { message: "{e}" }
-  }
-
-  var bellies = Map<Model, Length>()
-  for (line, row) in rows {
-    belly = decode_cells<Belly>(["belly_mm"], [copy row.belly_mm], line) catch _ { continue }
-    bellies[row.model] = belly.belly_mm
-  }
-
-  bellies
 }
 
 // Returns each row with the number of its line.
 pub fn read_rows<T: csv.Csv + Owned>(text: Str) -> List<(Int, T)> {
-  read_table<T>(text, csv.column_names<T>()) catch csv.ParseError(e) {
-    fail BadInput { message: "{e}" }
-  }
+  read_table<T>(text) catch csv.ParseError(e) { fail BadInput { message: "{e}" } }
+}
+
+const optional_columns: [Str] = ["belly_mm"]
+
+fn required_columns<T: csv.Csv>() -> List<Text> {
+  csv.column_names<T>().filter(name => not optional_columns.has(name))
 }
 
 // This finds the columns itself, since csv.named_reader would refuse a row of spaces, or two unused
-// columns that have the same name. The file's `required` columns tell which separator it has.
-fn read_table<T: csv.Csv + Owned>(text: Str, required: [Text]) -> List<(Int, T)> {
-  names = csv.column_names<T>()
+// columns that have the same name.
+fn read_table<T: csv.Csv + Owned>(text: Str) -> List<(Int, T)> {
+  required = required_columns<T>()
   lines = text.lines()
   separator = find_separator(lines, required) else csv.guess_separator(text)
   (header_line, header) = read_header(lines, separator)
+  names = csv.column_names<T>().filter(name => required.has(name) or header.has(name))
   columns = names.map(name => find_column(header, name))
 
   var rows = List<(Int, T)>()
@@ -205,7 +195,12 @@ fn read_table<T: csv.Csv + Owned>(text: Str, required: [Text]) -> List<(Int, T)>
     line = at + 1
     cells = split_row(lines[at], line, separator) else continue
     if cells.size != header.size { fail csv.ParseError { line, kind: :wrong_cell_count } }
-    rows.push((line, decode_cells<T>(names, columns.map(column => copy cells[column]), line)))
+    used = columns.map(column => copy cells[column])
+    row = records.decode<T>(names, used, optional_columns) catch csv.RecordError(e) {
+      fail BadInput { message: "{csv.RecordError { ..e, line }}" }
+    }
+
+    rows.push((line, row))
   }
 
   rows
@@ -213,8 +208,8 @@ fn read_table<T: csv.Csv + Owned>(text: Str, required: [Text]) -> List<(Int, T)>
 
 const separators: [csv.Separator; 4] = [',', ';', '\t', '|']
 
-// The separator is the one that gives the header all of its columns. If none does, a guess only
-// serves to say what's wrong.
+// The separator is the one that gives the header all the columns that it needs. If none does, a
+// guess only serves to say what's wrong.
 fn find_separator(lines: [Str], names: [Text]) -> csv.Separator? {
   for separator in separators {
     // A line break isn't caught here, since no other separator would mend it.
@@ -265,20 +260,6 @@ fn find_column(header: [Text], name: Str) -> Size {
 
   header.find_where(each => each == name)
     else fail BadInput { message: "the header has no column named {name}" }
-}
-
-// csv only decodes text, so the cells are written out as a table with one row.
-fn decode_cells<T: csv.Csv + Owned>(names: [Text], cells: [Text], line: Int) -> T {
-  var writer = csv.Writer.for_programs(',')
-  writer.write_row(names)
-  writer.write_row(cells)
-  text = writer.take_text()
-
-  var reader = csv.named_reader(text, ',')
-  _ = reader.next()
-  reader.decode<T>(csv.RecordOptions { trim_cells: true }) catch e {
-    fail BadInput { message: "{csv.RecordError { ..e, line }}" }
-  }
 }
 
 // No quantity is negative, so later lines can't bring a total back under the limit.

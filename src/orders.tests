@@ -119,54 +119,70 @@ test "an order with a line that's unclear is refused" {
   }
 }
 
-// The catalogue has a planter, and a jar with a base of 240 mm and a top of 250.
-fn widths(columns: Str, cells: Str, jars: Int = 1) -> List<Text> {
-  text = header.trim()
-    + "{columns}\nA,300,200,370,25,30,12,5000{cells}\nJ,350,240,250,20,25,12,6500{cells}\n"
-  wanted = read_order("model,quantity\nA,1\nJ,{jars}\n", read_catalogue(text))
-  read_widths(text, wanted).map((each, width) => "{each.model} {width}")
+// The catalogue has a planter with a top of 370 mm, and a jar with a base of 260 and a top of 250.
+fn with_bellies(columns: Str, planter: Str, jar: Str) -> Catalogue {
+  rows = "A,300,200,370,25,30,12,5000{planter}\nJ,350,260,250,20,25,12,6500{jar}\n"
+  read_catalogue("{header.trim()}{columns}\n{rows}")
+}
+
+fn widths(known: Catalogue, planters: Int = 1, jars: Int = 1) -> List<Text> {
+  wanted = read_order("model,quantity\nA,{planters}\nJ,{jars}\n", known)
+  check_bellies(wanted)
+  widths_of(wanted).map((each, width) => "{each.model} {width}")
 }
 
 test "a jar is as wide as its belly, and any other pot as its rim" {
-  expect widths(",belly_mm", ",421") == ["A 370", "J 421"]
-  expect widths(",note, Belly_MM ", ",red, 250 ") == ["A 370", "J 250"]
+  expect widths(with_bellies(",belly_mm", ",", ",421")) == ["A 370", "J 421"]
+  expect widths(with_bellies(",note, Belly_MM ", ",red,370", ",red, 260 ")) == ["A 370", "J 260"]
 }
 
-const bad_measure = "its belly_mm isn't a whole number from 1 to 100,000"
-
-table BadBelly | columns: Str         | cells: Str | problem: Str {
-  no_column    | ""                   | ""         | "the header has no column named belly_mm"
-  two_columns  | ",belly_mm,belly_mm" | ",421,421" | "the header has two columns named belly_mm"
-  blank        | ",belly_mm"          | ","        | bad_measure
-  word         | ",belly_mm"          | ",n/a"     | bad_measure
-  huge         | ",belly_mm"          | ",100001"  | bad_measure
-  under_top    | ",belly_mm"          | ",249"     | "its belly_mm is less than its base or its top"
+test "a missing column, or a cell with no digit from 1 to 9, gives no belly" {
+  cell = each("", " ", `""`, "0", "000", "0.0", "-0", "0 mm", "n/a", "-")
+  for known in [with_bellies("", "", ""), with_bellies(",belly_mm", ",{cell}", ",{cell}")] {
+    expect widths(known, jars: 0) == ["A 370"]
+    expect widths(known) fails BadInput { message: "J is a jar, and a plan needs its belly_mm" }
+  }
 }
 
-test "a bad belly is refused, but only for a jar that's ordered" {
+const bad_measure = "isn't a whole number from 1 to 100,000"
+const too_narrow = "is less than its base or its top"
+
+table BadBelly | planter: Str | jar: Str | problem: Str {
+  unit         | "70 cm"      | "421mm"  | bad_measure
+  negative     | "-700"       | "-421"   | bad_measure
+  huge         | "100001"     | "100001" | bad_measure
+  just_under   | "369"        | "259"    | too_narrow
+  under_both   | "1"          | "249"    | too_narrow
+}
+
+test "a bad belly is refused, but only for a pot that's ordered" {
   bad = each(BadBelly.all)
-  expect widths(bad.columns, bad.cells) fails BadInput { message: "J is a jar, and {bad.problem}" }
-  expect widths(bad.columns, bad.cells, jars: 0) == ["A 370"]
+  known = with_bellies(",belly_mm", ",{bad.planter}", ",{bad.jar}")
+  expect widths(known, jars: 0) fails BadInput { message: "the belly_mm of A {bad.problem}" }
+  expect widths(known, planters: 0) fails BadInput { message: "the belly_mm of J {bad.problem}" }
+  expect widths(known, planters: 0, jars: 0).is_empty()
 }
 
-test "a belly may be as narrow as a jar's base, but no narrower" {
-  jar = pot("J", height: 350, base: 240, top: 220)
-  expect belly_of(jar, Map.of_pairs([(jar.model, Length(240))])) == 240
-  expect belly_of(jar, Map.of_pairs([(jar.model, Length(239))])) fails BadInput { .. }
+test "two columns of bellies refuse the catalogue, even if it has no pots" {
+  rows = each("", "A,300,200,370,25,30,12,5000,,\n", "J,350,240,250,20,25,12,6500,421,421\n")
+  expect read_catalogue("{header.trim()},belly_mm, Belly_mm\n{rows}") fails BadInput {
+    message: "the header has two columns named belly_mm",
+  }
 }
 
 test "a belly is written like any other measure" {
   cell =
     each("421", "+421", "0421", `" 421"`, "421.0", "4e2", "4_21", "421mm", "0", "-421", "100000")
   text = header.trim() + ",belly_mm\nJ,{cell},240,220,20,25,12,6500,{cell}\n"
-  expect read_bellies(text.replace("J,{cell}", "J,350")).get("J")
+  belly = read_catalogue(text.replace("J,{cell}", "J,350"))["J"].belly
+  expect (if belly is :stated(width) { some(width) } else { none })
     == (read_catalogue(text).get("J").map(jar => jar.height) catch _ { none })
 }
 
 test "bellies are found by the catalogue's separator, whatever other columns are called" {
   text = header.trim().replace(",", ";")
     + ";belly_mm;a,model,belly_mm\nJ;350;240;220;20;25;12;6500;421;a,J,999\n"
-  expect read_bellies(text).get("J") == 421
+  expect read_catalogue(text)["J"].belly == :stated(421)
 }
 
 // The proofs begin at the rows that read_rows returns, so these tests lay out a file in every way
@@ -244,25 +260,32 @@ test "every line of an order is read, however it's laid out" (
 }
 
 test "every measure of a pot is read, however it's laid out" (
-  sketches: List<Styled<Sketch>>,
+  sketches: List<Styled<(Sketch, pots.Belly)>>,
   layout: Layout,
+  has_bellies: Bool,
 ) {
-  rows = sketches.map(sketch => {
-    made = sketch.value.pot("P")
-    measures: List<Int> = [
-      made.height,
-      made.base,
-      made.top,
-      made.rim_width,
-      made.rim_height,
-      made.wall,
-      made.grams,
-    ]
-    sketch.with_cells(["P"] + measures.map(measure => "{measure}"))
+  var names = header.trim().split(',').map(name => "{name}")
+  if has_bellies { names.push("belly_mm") }
+  made = sketches.map(sketch => {
+    Pot { ..sketch.value.0.pot("P"), belly: if has_bellies { sketch.value.1 } else { :unstated } }
   })
 
-  (text, _) = laid_out(header.trim().split(',').map(name => "{name}"), rows, layout)
-  expect read_rows<Pot>(text).map(row => row.1) == sketches.map(sketch => sketch.value.pot("P"))
+  rows = List.filled_by(made.size, at => {
+    each = made[at]
+    measures: List<Int> = [
+      each.height,
+      each.base,
+      each.top,
+      each.rim_width,
+      each.rim_height,
+      each.wall,
+      each.grams,
+    ]
+    sketches[at].with_cells(["P"] + measures.map(measure => "{measure}") + ["{each.belly}"])
+  })
+
+  (text, _) = laid_out(names, rows, layout)
+  expect read_rows<Pot>(text).map(row => row.1) == made
 }
 
 // What a person might type in a column that isn't used, with no thought for CSV.

@@ -3,6 +3,7 @@
 // A pot's body is a straight taper from its base to its top, where the rim sticks out as a collar.
 // Widths are diameters. A level is a height above a pot's base.
 import csv
+import ./records
 
 // These bounds are far beyond any real pot. They keep the arithmetic from overflowing.
 pub const max_mm = 100_000
@@ -25,6 +26,32 @@ pub type Model = Text
   where not it.is_empty() and it.bytes.all(c => model_chars.has(c)),
     "must be made of A-Z, a-z, 0-9 and . _ / -"
 
+// What the catalogue says of a pot's greatest width. An unreadable one doesn't refuse the whole
+// catalogue, since the cell may hold anything for a pot that isn't ordered.
+pub type Belly = unstated | stated(Length) | unreadable
+
+pub Belly is Shown {
+  fn text(self) -> Text {
+    match self {
+      :unstated => ""
+      :stated(width) => "{width}"
+      :unreadable => "-1"
+    }
+  }
+}
+
+pub Belly is FromText {
+  fn read(text: Str) -> Belly? {
+    if not text.bytes.any(c => c is '1'..='9') { return :unstated }
+    measure = records.decode<Measure>(["mm"], [copy text]) catch _ { return :unreadable }
+    :stated(measure.mm)
+  }
+}
+
+// This lets csv read a belly just as it reads the other measures.
+data Measure { mm: Length }
+Measure is csv.Csv
+
 pub data Pot {
   model: Model,
   height: Length,
@@ -34,6 +61,7 @@ pub data Pot {
   rim_height: Length,  // from the top of the rim to its underside
   wall: Length,        // the thickness of the sides and of the floor
   grams: Grams,
+  belly: Belly = :unstated,
 }
   where wall < height and 2 * wall < base, "the wall is too thick to leave any room inside",
     wall <= rim_width, "the rim is narrower than the wall",
@@ -47,7 +75,8 @@ Pot is csv.Csv {
   rim_width as "rim_width_mm",
   rim_height as "rim_height_mm",
   wall as "wall_mm",
-  grams as "weight_g"
+  grams as "weight_g",
+  belly as "belly_mm"
 }
 
 fn Pot.mouth(self) -> Int { @top - 2 * @rim_width }

@@ -74,7 +74,7 @@ pub spec fn is_right_plan(
 
 pub spec fn are_true_widths(widths: Widths, catalogue_csv: Str) -> Bool {
   orders.read_rows<Pot>(catalogue_csv) returns rows and every pot, width in widths {
-    has_width(pot, width, catalogue_csv) and any row in rows { row.1 == pot }
+    has_width(pot, width) and any row in rows { row.1 == pot }
   }
 }
 
@@ -162,7 +162,7 @@ pub proof fn plan_from_files(
   require orders.read_rows<OrderLine>(order_csv) returns lines
     and orders.is_order_of(lines, catalogue, order)
   require orders.covers_order(widths, order)
-    and every pot, width in widths { has_width(pot, width, catalogue_csv) }
+    and every pot, width in widths { has_width(pot, width) }
 
   spec rules = limits.nest_rules(lifting_grams, straw_grams)
   claim every plan: Plan {
