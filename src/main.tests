@@ -470,6 +470,71 @@ fn with_orcio(belly: Str) -> Text {
 
 const euro_pallet = "--pallet 1200x800x1800 --load 600"
 
+test "a pot with a wide mouth and a belly isn't nested" with scenarios {
+  stdout = """
+    PALLET LIST
+    1 x CONCA-60 450mm 19000g
+    1 x ORCIO 600mm 30000g
+    TOTAL 2 nests 2 pots
+
+    """
+  with_files(() => {
+    write_file("catalogue", with_orcio("700"))
+    write_file("order", "model,quantity\nORCIO,1\nCONCA-60,1\n")
+    expect run_command("catalogue order --padding 10 --lift 50") == CommandResult { stdout }
+  })
+}
+
+test "a pot with a wide mouth takes the room of its belly" with scenarios {
+  stdout = """
+    1 x PALLET 1230mm 61100g
+    LAYER 0mm
+    350,350 ORCIO
+    649,700 VASO-20
+    LAYER 630mm
+    350,350 ORCIO
+    PALLET LIST
+    2 x ORCIO 600mm 30000g
+    1 x VASO-20 180mm 1100g
+    TOTAL 3 nests 3 pots
+
+    SHIPMENT 1 pallets 3 nests 3 pots
+
+    """
+  command = "catalogue order --padding 10 --lift 50"
+  with_files(() => {
+    write_file("catalogue", with_orcio("700"))
+    write_file("order", "model,quantity\nORCIO,2\nVASO-20,1\n")
+    expect run_command("{command} {euro_pallet}") == CommandResult { stdout }
+    expect run_command("{command} --pallet 1200x699x1800 --load 600")
+      == refusal(1, "one ORCIO is too wide for an empty pallet")
+  })
+}
+
+test "a belly makes a jar if it's a millimetre over the top, but not if it's equal" with scenarios {
+  models = """
+    VASO-50,430,280,500,30,40,16,12500,0
+    VASO-40,350,220,400,25,35,14,7000,400
+    VASO-30,260,160,300,20,28,11,3200,301
+    VASO-20,180,105,200,14,20,8,1100,n/a
+    ORCIO,600,300,400,40,40,20,30000,70 cm
+
+    """
+  lines = "VASO-50,1,for Åre\nVASO-40,2,\nVASO-30,2,\nVASO-20,1,\nORCIO,0,\n"
+  stdout = """
+    PALLET LIST
+    1 x VASO-50[VASO-40[VASO-40[VASO-20]]] 528mm 27600g
+    2 x VASO-30 260mm 3200g
+    TOTAL 3 nests 6 pots
+
+    """
+  with_files(() => {
+    write_file("catalogue", "{columns.trim()},belly_mm\n{models}")
+    write_file("order", "model,quantity,note\n{lines}")
+    expect run_command(usual) == CommandResult { stdout }
+  })
+}
+
 test "an ordered pot's bad belly refuses a list or a plan, before any pot that's too heavy"
     with scenarios {
   (belly, problem) = each(
