@@ -35,6 +35,11 @@ pub type Nest {
     if pot.top - 2 * pot.rim_width < pot.base - 2 * pot.wall { @pots.size == 1 }
   }
 
+  // So is any pot whose belly is wider than its top.
+  claim every pot in @pots {
+    if pot.belly is :stated(belly) and belly > pot.top { @pots.size == 1 }
+  }
+
   // A pot has padding against every pot around it, and not just the one that holds it.
   claim every inner in 0..@pots.size {
     every outer in 0..inner {

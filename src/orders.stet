@@ -50,9 +50,13 @@ pub spec fn has_good_bellies(order: Quantities) -> Bool {
   every pot, quantity in order { quantity == 0 or has_good_belly(pot) }
 }
 
+// No part of the pot is wider than this, and it's the pot's belly or else its top.
 pub spec fn has_width(pot: Pot, width: Int) -> Bool {
-  width >= max(pot.base, pot.top)
-    and if pot.is_jar() { pot.belly is :stated(belly) and belly == width } else { width == pot.top }
+  width >= max(pot.base, pot.top) and match pot.belly {
+    :stated(belly) => width == belly
+    :unstated => width == pot.top and not pot.is_jar()
+    :unreadable => false
+  }
 }
 
 pub spec fn covers_order(widths: Widths, order: Quantities) -> Bool {

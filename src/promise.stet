@@ -2,7 +2,7 @@
 import ./meaning { describes, describes_all, listed, wanted }
 import ./nests { Nest, Rules }
 import ./old_module { Entry }
-import ./orders { Catalogue, OrderLine, Widths, has_width, ordered }
+import ./orders { Catalogue, OrderLine, Widths, has_good_belly, has_width, ordered }
 import ./packing { Batch, Quantities }
 import ./pallets { Limits }
 import ./plan_meaning { has_true_outlines, is_loading }
@@ -29,7 +29,8 @@ pub spec fn is_right_list(
     })
 }
 
-// The claims on Nest say that its pots have their padding, and sit as low as they can.
+// The claims on Nest say that its pots have their padding, and sit as low as they can. They go by
+// each pot's belly, so that can't be a bad one.
 pub spec fn is_right_line(
   entry: Entry,
   rows: [(Int, Pot)],
@@ -42,7 +43,7 @@ pub spec fn is_right_line(
       and nest.rules.padding == padding
       and nest.rules.straw_grams == straw_grams
       and every pot in nest.pots {
-        any row in rows { row.1 == pot }
+        has_good_belly(pot) and any row in rows { row.1 == pot }
       }
   }
 }
@@ -83,7 +84,9 @@ pub spec fn is_list_for(entries: [Entry], order: Quantities, rules: Rules) -> Bo
   (every model: Text { listed(entries, model) == wanted(order, model) })
     and (every entry in entries {
       entry.copies >= 1 and any nest: Nest {
-        describes(entry, nest) and nest.rules == rules and every pot in nest.pots { order.has(pot) }
+        describes(entry, nest)
+          and nest.rules == rules
+          and every pot in nest.pots { packing.stock(order, pot) > 0 }
       }
     })
 }
@@ -124,6 +127,7 @@ pub proof fn from_files(
     and orders.is_catalogue_of(rows, catalogue)
   require orders.read_rows<OrderLine>(order_csv) returns lines
     and orders.is_order_of(lines, catalogue, order)
+  require orders.has_good_bellies(order)
   claim every entries: List<Entry> {
     if is_list_for(entries, order, rules) {
       is_right_list(
@@ -161,6 +165,7 @@ pub proof fn plan_from_files(
     and orders.is_catalogue_of(rows, catalogue)
   require orders.read_rows<OrderLine>(order_csv) returns lines
     and orders.is_order_of(lines, catalogue, order)
+  require orders.has_good_bellies(order)
   require orders.covers_order(widths, order)
     and every pot, width in widths { has_width(pot, width) }
 
