@@ -14,7 +14,8 @@ None.
 7. I never get a list that the old reader refuses, or reads as something else. That goes for each
    pallet's list too.
 8. No line of either file is ever dropped, or read as part of another, without my being told.
-9. A jar is always alone in its nest.
+9. A jar is always alone in its nest, and has the room of its belly on a pallet. Any pot whose belly
+   is wider than its top is a jar.
 10. Every nested pot is at least half inside its holder, or a quarter inside a holder of its own
     model.
 11. Each pallet's list has just the nests placed on it.
@@ -28,8 +29,7 @@ None.
 - Each pot that's inside another adds `--straw` grams to its nest, whatever its model and even if the
   padding is 0. Straw between nests, boards and posts have no weight.
 - A nest's height is only limited in a plan.
-- A jar is a pot whose mouth is narrower than the inside of its base. It's listed as a nest of one,
-  in its place by its rim's width.
+- A jar is listed as a nest of one, in its place by its rim's width and not its belly's.
 - Only the same model code counts as a pot's own model, even if another has the same measures.
   Exactly a quarter inside, or exactly half, will do.
 - A catalogue is refused if it lists a model twice, or has a pot whose measures can't be real, such
@@ -53,5 +53,5 @@ None.
   599 mm is too wide for a deck of 599.
 - `--pallet` takes only digits and a small `x`.
 - `belly_mm` is written like the catalogue's other measures, so one of 3,001 mm is valid, and too
-  wide for any pallet. Two columns of that name always refuse the catalogue.
+  wide for any pallet. A bad one is reported before any pot that's too heavy or doesn't fit.
 - If several pots can't be loaded, or lack a good belly, the message names one of them.

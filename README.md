@@ -31,8 +31,8 @@ others that fit, each as low as its padding allows. That saves floor space, but 
 best possible packing. A pot has to be at least half inside its holder, or a quarter inside one of
 its own model, so with thick padding the list can have more nests than the old writer's.
 
-A jar, whose mouth is narrower than the inside of its base, always travels by itself, since the
-catalogue doesn't give its shape.
+A jar always travels by itself, since the catalogue doesn't give its shape. A pot is a jar if its
+mouth is narrower than the inside of its base, or if its `belly_mm` is more than its `top_mm`.
 
 It exits with 1 if a pot is too heavy by itself or doesn't fit on an empty pallet, 2 for bad input,
 3 if the list or plan couldn't be written out, and 4 if a list failed its check.
@@ -96,7 +96,12 @@ but a jar is taken to be round, with straight sides and a collar at the top.
 | `rim_height_mm` | From the top of the rim to its underside |
 | `wall_mm` | The thickness of the sides and of the floor |
 | `weight_g` | One pot's weight |
-| `belly_mm` | Optional. A jar's greatest width, which is at least its base and its top. A plan needs it for each jar that's ordered, and nothing else reads it |
+| `belly_mm` | Optional. The pot's greatest width |
+
+The belly of every pot that's ordered is read, for a list or a plan. A missing column gives no belly,
+and so does a cell with no digit from 1 to 9, such as an empty one, `0` or `n/a`. Any other cell has
+to be a measure that's at least the pot's base and its top. A plan needs a belly for each jar that's
+ordered. Two columns named `belly_mm` always refuse the catalogue.
 
 ## How sure it is
 The proofs begin at the rows that are read from the two files and the options that are read from the
@@ -104,9 +109,8 @@ command line. They end at the bytes that are written out. `is_right_list` and `i
 src/promise.stet say what a right list and a right plan are, and the claims on `run` and `main` say
 that nothing else is printed.
 
-The proofs take any pot but a jar to have straight sides. A pot with a belly only counts as a jar if
-its mouth is narrower than the inside of its base. One with a wider mouth has its `belly_mm` ignored,
-so it may be nested where it won't fit, overhang the deck or touch another nest, with no warning.
+The proofs take any pot but a jar to have straight sides. So a bellied pot with a wide mouth is only
+kept apart if the catalogue gives its belly.
 
 **Proved,** of every list that's printed, and of a plan's lists taken together:
 - It has as many of each model as the order's lines add up to, and no other pot.
@@ -118,12 +122,13 @@ so it may be nested where it won't fit, overhang the deck or touch another nest,
   of their mouths, either across or up.
 - Each pot sits as low as it can: at any lower millimetre, it would lack some of that padding.
 - At least half of a pot is below its holder's rim, or a quarter if they have the same model code.
-- A jar is alone in its nest.
+- A pot with a narrow mouth, or with a belly wider than its top, is alone in its nest. No pot has a
+  belly that couldn't be read, or that's less than its base or its top.
 - No nest has more than four pots, or is over the stated lifting weight with its straw.
 
 **Proved,** of every plan that's printed:
 - Every ordered pot is on exactly one pallet, and each pallet's list has just the nests placed on it.
-- Each nest lies within the deck, by the rim of every pot in it and by a jar's belly.
+- Each nest lies within the deck, by the rim and the belly of every pot in it.
 - A nest is at least the padding from every other in its layer, and from the boards above it.
 - No pallet is empty, has more than 1,000 nests, is higher than allowed, or is over `--load` with
   the straw in its nests.
@@ -133,10 +138,10 @@ so it may be nested where it won't fit, overhang the deck or touch another nest,
 **Proved,** of every run:
 - It prints at most one list or plan. Apart from `--help`, it only exits with 0 once that's written.
 - If the options and the rows can be read, it prints a list unless a model is listed twice or is
-  unknown, there are more than 2^56 of one, an ordered pot is too heavy by itself, the old reader
-  disagrees, or the write fails.
-- A plan is only refused for those reasons and two more: an ordered jar has no good belly, or an
-  ordered pot doesn't fit on an empty pallet.
+  unknown, there are more than 2^56 of one, an ordered pot has a bad belly or is too heavy by
+  itself, the old reader disagrees, or the write fails.
+- A plan is only refused for those reasons and two more: an ordered jar has no belly, or an ordered
+  pot doesn't fit on an empty pallet.
 - The packing and the loading always finish, and the packing never crashes. Nothing in this program's
   Stet code overflows or indexes out of range. That leaves out running out of memory, the libraries'
   own code, and the Python. If the Python crashes, so does the run, with no list.
@@ -146,8 +151,8 @@ ordered number of each model. In a plan, it accepts each pallet's list, and find
 placed on that pallet. It's proved that a list or a plan is only printed after those checks.
 
 **Only tested:**
-- Turning a file's text into rows (`read_rows`) and bellies (`read_bellies`), and the command line
-  into options. Generated files, in every layout that NOTES.md allows, have to give back each of
+- Turning a file's text into rows (`read_rows`), a cell into a belly, and the command line into
+  options. Generated files, in every layout that NOTES.md allows, have to give back each of
   their rows, and be refused if a cell has a line break. So it's tested, and not proved, that no line
   is dropped or read as part of another.
 - That no other pot is mistaken for a jar, and so left by itself or refused for having no belly.

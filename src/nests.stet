@@ -30,7 +30,7 @@ pub type Nest {
     every at, pot in @pots { @levels[at] + pot.height <= most }
   }
 
-  // A jar, whose mouth is narrower than the inside of its base, is alone.
+  // A pot whose mouth is narrower than the inside of its base is alone.
   claim every pot in @pots {
     if pot.top - 2 * pot.rim_width < pot.base - 2 * pot.wall { @pots.size == 1 }
   }

@@ -77,12 +77,12 @@ test "the order of the lines doesn't matter" (lines: List<(Sketch, Detail)>) {
 
 test "jars travel singly, in their place by width, and change no other nest" (
   lines: List<(Sketch, Detail)>,
-  jars: List<(Sketch, Detail)>,
+  jars: List<(Sketch, Detail, Bool)>,
 ) {
   var order = order_of(lines), singles = List<(Int, List<Pot>)>()
   without_jars = pack(order, usual)
-  for at, (sketch, quantity) in jars {
-    jar = sketch.jar("J{at}")
+  for at, (sketch, quantity, is_bellied) in jars {
+    jar = if is_bellied { sketch.bellied("J{at}") } else { sketch.jar("J{at}") }
     order[jar] = quantity
     if quantity > 0 { singles.push((quantity, [jar])) }
   }

@@ -81,9 +81,11 @@ Pot is csv.Csv {
 
 fn Pot.mouth(self) -> Int { @top - 2 * @rim_width }
 
-// The catalogue doesn't give a jar's belly, so there's no telling what it fits in or what fits in
-// it.
-pub fn Pot.is_jar(self) -> Bool { @mouth() < @base - 2 * @wall }
+// A jar has a narrow mouth, or a belly that's wider than its top. The catalogue doesn't give its
+// shape, so there's no telling what it fits in or what fits in it.
+pub fn Pot.is_jar(self) -> Bool {
+  @mouth() < @base - 2 * @wall or (@belly is :stated(belly) and belly > @top)
+}
 
 // The body's outside width at a level, times the pot's height, so that nothing is rounded.
 fn Pot.scaled_width(self, level: Level) -> Int {

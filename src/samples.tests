@@ -40,3 +40,9 @@ pub fn Sketch.jar(self, model: Model) -> Pot {
   open = @pot(model)
   Pot { ..open, base: open.top - 2 * @overhang + 1 + 10 * @floor }
 }
+
+// The same pot with a belly that's wider than its top, by as little as 1 mm.
+pub fn Sketch.bellied(self, model: Model) -> Pot {
+  open = @pot(model)
+  Pot { ..open, belly: :stated(open.top + 1 + 10 * @floor) }
+}
