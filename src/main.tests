@@ -761,3 +761,17 @@ test "the straw is read as it's stated, or else refused" with scenarios {
     expect run_command("--help").stdout.contains("--straw GRAMS")
   })
 }
+
+fn cut_short(file: Str) -> Text {
+  "nestpots: warning: {file}: the last line has no line ending, so the file may be cut short\n"
+}
+
+test "a catalogue that has lost its last three bytes is warned of" with scenarios {
+  stdout = "PALLET LIST\n1 x CONCA-60[CILINDRO-30] 450mm 19060g\nTOTAL 1 nests 2 pots\n"
+  with_files(() => {
+    write_file("catalogue", catalogue[..catalogue.size - 3])
+    write_file("order", "model,quantity\nCILINDRO-30,1\nCONCA-60,1\n")
+    expect run_command("catalogue order --padding 10 --lift 20")
+      == CommandResult { stdout, stderr: cut_short("catalogue") }
+  })
+}
