@@ -775,3 +775,32 @@ test "a catalogue that has lost its last three bytes is warned of" with scenario
       == CommandResult { stdout, stderr: cut_short("catalogue") }
   })
 }
+
+test "wherever a file is cut within a line, it's refused, or read as it stands with a warning"
+    with scenarios {
+  (file, whole) = each(
+    ("catalogue", "{columns}VASO-30,260,160,300,20,28,11,3200\nVASO-20,180,105,200,14,20,8,1100\n"),
+    ("order", "model,quantity,note\nVASO-30,2,red\n  \nVASO-20,1,\n"),
+    ("order", "model;quantity\nVASO-30;2\nVASO-20;12\n"),
+  )
+  ending = each("\n", "\r\n")
+  command = each("{usual}", "{usual} {euro_pallet}")
+  text = whole.replace("\n", ending)
+  with_files(() => {
+    write_file("order", "model,quantity\nVASO-30,2\n")
+    for size in 1..text.size {
+      kept = text[..size]
+      if kept.ends_with("\n") { continue }
+
+      write_file(file, kept + ending)
+      ended = run_command(command)
+      write_file(file, kept)
+      expect run_command(command)
+        == if ended.exit_code == 0 {
+          CommandResult { stdout: ended.stdout, stderr: cut_short(file) }
+        } else {
+          ended
+        }
+    }
+  })
+}
