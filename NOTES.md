@@ -23,6 +23,7 @@ None.
 13. No pallet is higher or heavier than I allowed, with the straw in its nests.
 14. Every nest's and pallet's weight that's printed counts the straw of each nested pot exactly once.
 15. Without `--straw`, or with 0, every list and plan is as it was before there was such an option.
+16. A warning never changes the list, the plan or the exit code.
 
 ## Other rules
 - A pot holds one pot, which may hold another, up to four in all. None stand side by side.
@@ -41,6 +42,9 @@ None.
   used appears twice, or if a row has more or fewer cells than its header.
 - A file is also refused if it's in UTF-16, if its lines end in CR alone, or if any column has a
   stray quote, as in `12" pot`.
+- A CR alone isn't a line ending, so a file that's cut between its last CR and LF is refused.
+- Warnings come after the list or plan, with the catalogue's first. A run that's refused, or whose
+  output is lost, has none.
 - In a file with tabs, a quoted cell that holds a tab doesn't count as empty, since it may be two
   ditto marks.
 - The order of the lines in either file doesn't change the list.

@@ -103,6 +103,15 @@ and so does a cell with no digit from 1 to 9, such as an empty one, `0` or `n/a`
 to be a measure that's at least the pot's base and its top. A plan needs a belly for each jar that's
 ordered. Two columns named `belly_mm` always refuse the catalogue.
 
+## Warnings
+When it prints a list or a plan, it also warns on standard error of signs that a file may have been
+misread. A warning never changes the list, the plan or the exit code. The rules are simple, so a good
+file can get a warning, and a damaged one may get none.
+
+- **Cut short:** the file doesn't end in a line ending (LF or CR LF). A file that's cut just after
+  one has lost whole lines, and gets no warning. Nor does one that was cut and then saved again by an
+  editor that ends the last line.
+
 ## How sure it is
 The proofs begin at the rows that are read from the two files and the options that are read from the
 command line. They end at the bytes that are written out. `is_right_list` and `is_right_plan` in

@@ -96,6 +96,12 @@ fn bad_input(file: cli.File, problem: orders.BadInput) -> Failure {
   Failure { exit: :bad_input, message: "{file}: {problem.message}" }
 }
 
+fn warn(file: cli.File, warnings: [Text]) {
+  for warning in warnings {
+    Log.line("nestpots: warning: {system.unquoted_line("{file}: {warning}")}")
+  }
+}
+
 fn too_heavy(pot: packing.TooHeavy, rules: Rules) -> Failure {
   message = "one {pot.model} weighs {pot.grams} g, which is over the {rules.lifting_grams} g that may be lifted"
   Failure { exit: :unfit_pot, message }
@@ -277,6 +283,10 @@ fn run(options: Options) {
     proof promise.from_files(catalogue_text, order_text, catalogue, order, rules)
     print_list(order, rules)
   }
+
+  // These come last, so that a long plan doesn't push them off the screen.
+  warn(options.catalogue, orders.warnings(catalogue_text))
+  warn(options.order, orders.warnings(order_text))
 }
 
 fn main() -> u8 {

@@ -804,3 +804,13 @@ test "wherever a file is cut within a line, it's refused, or read as it stands w
     }
   })
 }
+
+test "each file has its own warning, but a refusal has none" with scenarios {
+  with_files(() => {
+    write_file("catalogue", catalogue.trim())
+    write_file("order", "model,quantity\nCONCA-60,1")
+    expect run_command(usual).stderr == cut_short("catalogue") + cut_short("order")
+    expect run_command("catalogue order --padding 10 --lift 18.5")
+      == refusal(1, "one CONCA-60 weighs 19000 g, which is over the 18500 g that may be lifted")
+  })
+}

@@ -173,6 +173,16 @@ fn belly_of(jar: Pot) -> Length {
   belly
 }
 
+// Returns the signs that a file may have been misread. A good file can have them too.
+pub fn warnings(text: Str) -> List<Text> {
+  var found = List<Text>()
+  if not text.ends_with("\n") {
+    found.push("the last line has no line ending, so the file may be cut short")
+  }
+
+  found
+}
+
 // Returns each row with the number of its line.
 pub fn read_rows<T: csv.Csv + Owned>(text: Str) -> List<(Int, T)> {
   read_table<T>(text) catch csv.ParseError(e) { fail BadInput { message: "{e}" } }

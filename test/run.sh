@@ -36,7 +36,26 @@ plan='catalogue.csv order.csv --padding 10 --lift 30 --pallet 1200x800x1800 --lo
 expect_exit 0 "$PROGRAM" $plan
 expect_text out 'SHIPMENT 1 pallets 8 nests 30 pots'
 
+printf 'model,quantity\nVASO-20,1' > unended.csv
+unended='catalogue.csv unended.csv --padding 10 --lift 30'
+expect_exit 0 "$PROGRAM" $unended
+expect_text err 'unended.csv: the last line has no line ending, so the file may be cut short'
+mv out warned
+
+# A warning that can't be written changes nothing either: standard error is closed, or is a pipe
+# that nobody reads.
+expect_exit 0 sh -c "\"\$PROGRAM\" $unended 2>&-"
+cmp out warned
+expect_exit 0 python3 -c '
+import os, subprocess, sys
+reader, writer = os.pipe()
+os.close(reader)
+sys.exit(subprocess.call(sys.argv[1:], stderr=writer))' "$PROGRAM" $unended
+cmp out warned
+
 if [ -w /dev/full ]; then
+  expect_exit 0 sh -c "\"\$PROGRAM\" $unended 2> /dev/full"
+  cmp out warned
   expect_exit 3 sh -c '"$PROGRAM" catalogue.csv order.csv --padding 10 --lift 30 > /dev/full'
   expect_text err 'the list is incomplete'
   expect_exit 3 sh -c "\"\$PROGRAM\" $plan > /dev/full"
