@@ -814,3 +814,24 @@ test "each file has its own warning, but a refusal has none" with scenarios {
       == refusal(1, "one CONCA-60 weighs 19000 g, which is over the 18500 g that may be lifted")
   })
 }
+
+fn thousands(file: Str, line: Int) -> Text {
+  "nestpots: warning: {file}: a thousands comma may have split a number, on line {line}\n"
+}
+
+test "a thousands comma in a quantity is warned of" with scenarios {
+  stdout = "PALLET LIST\n1 x VASO-20 180mm 1100g\nTOTAL 1 nests 1 pots\n"
+  with_files(() => {
+    write_file("order", "model,quantity,note\nVASO-20,1,000\n")
+    expect run_command(usual) == CommandResult { stdout, stderr: thousands("order", 2) }
+  })
+}
+
+test "a thousands comma in a weight is warned of" with scenarios {
+  stdout = "PALLET LIST\n1 x VASO-50[VASO-50[VASO-50[VASO-50]]] 781mm 48g\nTOTAL 1 nests 4 pots\n"
+  with_files(() => {
+    write_file("catalogue", "{columns.trim()},note\nVASO-50,430,280,500,30,40,16,12,500\n")
+    write_file("order", "model,quantity\nVASO-50,4\n")
+    expect run_command(usual) == CommandResult { stdout, stderr: thousands("catalogue", 2) }
+  })
+}
