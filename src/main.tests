@@ -835,3 +835,29 @@ test "a thousands comma in a weight is warned of" with scenarios {
     expect run_command(usual) == CommandResult { stdout, stderr: thousands("catalogue", 2) }
   })
 }
+
+type Typed = Int where 1 <= it <= 1_000_000_000
+
+// A person types each number with its commas, and leaves off the empty cells that they push out.
+test "every line where a number was typed with thousands commas is warned of, and no other" (
+  numbers: List<Typed>,
+  are_weights: Bool,
+  is_plan: Bool,
+) with scenarios {
+  file = if are_weights { "catalogue" } else { "order" }
+  heading = if are_weights { columns.trim() } else { "model,quantity" }
+  var text = "{heading},note,colour,price\n", stderr = ""
+  for at, number in numbers {
+    typed = number.with_commas()
+    start = if are_weights { "P{at},180,105,200,14,20,8" } else { "VASO-20" }
+    text.add("{start},{typed}{",".repeat(3 - typed.count(","))}\n")
+    if number >= 1000 { stderr.add(thousands(file, at + 2)) }
+  }
+
+  with_files(() => {
+    write_file("order", "model,quantity\n")
+    write_file(file, text)
+    ran = run_command(if is_plan { "{usual} {euro_pallet}" } else { "{usual}" })
+    expect ran.exit_code == 0 and ran.stderr == stderr
+  })
+}
