@@ -45,6 +45,8 @@ None.
 - A CR alone isn't a line ending, so a file that's cut between its last CR and LF is refused.
 - Warnings come after the list or plan, with the catalogue's first. A run that's refused, or whose
   output is lost, has none.
+- Each row that may have a thousands comma gets its own warning, even if its pot isn't ordered. Spaces
+  and quotes round its cells don't count. `quantity` and `weight_g` are looked for in both files.
 - In a file with tabs, a quoted cell that holds a tab doesn't count as empty, since it may be two
   ditto marks.
 - The order of the lines in either file doesn't change the list.

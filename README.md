@@ -111,6 +111,10 @@ file can get a warning, and a damaged one may get none.
 - **Cut short:** the file doesn't end in a line ending (LF or CR LF). A file that's cut just after
   one has lost whole lines, and gets no warning. Nor does one that was cut and then saved again by an
   editor that ends the last line.
+- **Thousands:** in a file separated by commas, a row's `quantity` or `weight_g` is one to three
+  digits, and its next cell is exactly three. So `VASO-20,1,000` is read as one pot with the note
+  `000`, and its line is named. A good weight of 900 just before a belly of 421 is named too. A comma
+  in another column gets no warning, and nor does `1,000 pots`.
 
 ## How sure it is
 The proofs begin at the rows that are read from the two files and the options that are read from the

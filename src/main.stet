@@ -17,7 +17,7 @@ import ./packing
 import ./pallets { Limits }
 import ./plan_meaning
 import ./plans { Plan }
-import ./pots { Grams, Padding, StrawGrams }
+import ./pots { Grams, Padding, Pot, StrawGrams }
 import ./promise
 
 type Thousandths = Decimal(3)
@@ -285,8 +285,8 @@ fn run(options: Options) {
   }
 
   // These come last, so that a long plan doesn't push them off the screen.
-  warn(options.catalogue, orders.warnings(catalogue_text))
-  warn(options.order, orders.warnings(order_text))
+  warn(options.catalogue, orders.warnings<Pot>(catalogue_text))
+  warn(options.order, orders.warnings<orders.OrderLine>(order_text))
 }
 
 fn main() -> u8 {

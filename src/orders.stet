@@ -174,13 +174,48 @@ fn belly_of(jar: Pot) -> Length {
 }
 
 // Returns the signs that a file may have been misread. A good file can have them too.
-pub fn warnings(text: Str) -> List<Text> {
-  var found = List<Text>()
+pub fn warnings<T: csv.Csv>(text: Str) -> List<Text> {
+  // A file that can't be split into rows is refused by read_rows, and needs no warning.
+  lines = lines_with_thousands(text.lines(), required_columns<T>()) catch _ { return [] }
+  var found = lines.map(line => "a thousands comma may have split a number, on line {line}")
   if not text.ends_with("\n") {
     found.push("the last line has no line ending, so the file may be cut short")
   }
 
   found
+}
+
+fn lines_with_thousands(lines: [Str], required: [Text]) -> List<Int> {
+  if find_separator(lines, required) is not some(',') { return [] }
+
+  (header_line, header) = read_header(lines, ',')
+  var found = List<Int>()
+  for at in header_line..lines.size {
+    cells = split_row(lines[at], at + 1, ',') else continue
+    if has_thousands(header, cells) { found.push(at + 1) }
+  }
+
+  found
+}
+
+// Either name counts in either file, since a split in an unused column shifts the cells after it.
+fn has_thousands(header: [Text], cells: [Text]) -> Bool {
+  for at, name in header {
+    if name is "quantity" | "weight_g"
+        and cells.get(at + 1) is some(next)
+        and digit_count(cells[at]) is some(1..=3)
+        and digit_count(next) == 3 {
+      return true
+    }
+  }
+
+  false
+}
+
+// Returns none if the cell has anything but digits, apart from any spaces round them.
+fn digit_count(cell: Str) -> Size? {
+  digits = cell.trim()
+  if digits.bytes.all(c => c.is_digit()) { digits.size } else { none }
 }
 
 // Returns each row with the number of its line.
