@@ -206,6 +206,15 @@ test "ditto marks in a catalogue don't give a pot another's measures" with scena
   })
 }
 
+test "an order with other line endings isn't taken for an empty one" with scenarios {
+  ending = each("\u{2028}", "\u{85}", "\u{2029}", "\u{b}", "\u{c}")
+  with_files(() => {
+    write_file("order", "model,quantity,note{ending}VASO-20,2,a{ending}")
+    expect run_command(usual)
+      == refusal(2, "order: there's a line break other than LF or CR LF, on line 1")
+  })
+}
+
 test "a quoted cell on one line may hold separators and doubled quotes" with scenarios {
   lines: List<Text> = [
     "model,quantity,note",
