@@ -403,3 +403,42 @@ test "the rows that may have a thousands comma are found in any layout, if it ha
 
   expect warnings<OrderLine>(text) == expected
 }
+
+const other_break = "there's a line break other than LF or CR LF"
+
+// Besides LF and CR, these are all the characters that Unicode says must end a line.
+table OtherBreak | text: Str {
+  vertical_tab   | "\u{b}"
+  form_feed      | "\u{c}"
+  next_line      | "\u{85}"
+  line           | "\u{2028}"
+  paragraph      | "\u{2029}"
+}
+
+test "any other line break refuses a file at its line, wherever it is" (
+  lines: List<Styled<OrderLine>>,
+  layout: Layout,
+  other: OtherBreak,
+) {
+  rows = lines.first_items(3)
+    .map(line => line.with_cells(["{line.value.model}", "{line.value.quantity}"]))
+  (text, _) = laid_out(["model", "quantity"], rows, layout)
+  for at in 0..=text.size {
+    line = text[..at].count("\n") + 1
+    expect read_rows<OrderLine>("{text[..at]}{other.text}{text[at..]}") fails BadInput {
+      message: "{other_break}, on line {line}",
+    }
+  }
+}
+
+test "no other character in a note ends its line or refuses the file" {
+  var text = "model,quantity,note\n", count = 0
+  for code in 0..0x3000 {
+    character = "{Char.of(u32(code)) else panic("it's below the surrogates")}"
+    if character is "\n" | "\r" or OtherBreak.all.any(other => other.text == character) { continue }
+    text.add("A,1,\"{character.replace("\"", "\"\"")}\"\n")
+    count += 1
+  }
+
+  expect order(text) == ["{count} A"]
+}
