@@ -42,6 +42,8 @@ None.
   used appears twice, or if a row has more or fewer cells than its header.
 - A file is also refused if it's in UTF-16, if its lines end in CR alone, or if any column has a
   stray quote, as in `12" pot`.
+- Of the other line breaks, such as U+2028, the first is reported, before any other mistake in its
+  file. Its line is counted by LFs. A Windows-1252 `Â…` has the bytes of U+0085, and is refused too.
 - A CR alone isn't a line ending, so a file that's cut between its last CR and LF is refused.
 - Warnings come after the list or plan, with the catalogue's first. A run that's refused, or whose
   output is lost, has none.

@@ -84,6 +84,9 @@ Both files are CSV with a header, and a row is one line. A file is refused if an
 break (LF or CR), even in the header or in a column that isn't used. A ditto mark (`"`) opens a
 quoted cell, so it's refused too. A quoted cell on one line may hold separators and doubled quotes.
 
+Lines end in LF or CR LF. A file is refused if it has U+2028, U+2029, U+0085, a vertical tab or a form
+feed anywhere. The first three are looked for as UTF-8, so a Windows-1252 `…` is still just text.
+
 The order has the columns `model` and `quantity`. The catalogue has these, in whole numbers. Any pot
 but a jar is taken to be round, with straight sides and a collar at the top.
 

@@ -215,6 +215,24 @@ test "an order with other line endings isn't taken for an empty one" with scenar
   })
 }
 
+test "a catalogue is refused for another line break too, before any other mistake" with scenarios {
+  ending = each("\u{2028}", "\u{85}", "\u{2029}", "\u{b}", "\u{c}")
+  with_files(() => {
+    // The byte before it is a Latin-1 letter, which would begin a longer character in UTF-8.
+    write_file("catalogue", concat([columns, "VASO-20,180\n", [0xe2], ending, "\n"]))
+    expect run_command(usual)
+      == refusal(2, "catalogue: there's a line break other than LF or CR LF, on line 3")
+  })
+}
+
+test "the byte 0x85 isn't a line break in a UTF-8 Å, or as a Windows-1252 ellipsis" with scenarios {
+  stdout = "PALLET LIST\n1 x VASO-20[VASO-20] 259mm 2200g\nTOTAL 1 nests 2 pots\n"
+  with_files(() => {
+    write_file("order", concat(["model,quantity,note\nVASO-20,1,Åre\nVASO-20,1,red", [0x85], "\n"]))
+    expect run_command(usual) == CommandResult { stdout }
+  })
+}
+
 test "a quoted cell on one line may hold separators and doubled quotes" with scenarios {
   lines: List<Text> = [
     "model,quantity,note",

@@ -234,6 +234,7 @@ fn required_columns<T: csv.Csv>() -> List<Text> {
 fn read_table<T: csv.Csv + Owned>(text: Str) -> List<(Int, T)> {
   required = required_columns<T>()
   lines = text.lines()
+  refuse_other_breaks(lines)
   separator = find_separator(lines, required) else csv.guess_separator(text)
   (header_line, header) = read_header(lines, separator)
   names = csv.column_names<T>().filter(name => required.has(name) or header.has(name))
@@ -253,6 +254,15 @@ fn read_table<T: csv.Csv + Owned>(text: Str) -> List<(Int, T)> {
   }
 
   rows
+}
+
+// Some programs end a line with one of these, but Str.lines would join that line to the next.
+const other_breaks: [Str] = ["\u{b}", "\u{c}", "\u{85}", "\u{2028}", "\u{2029}"]
+
+fn refuse_other_breaks(lines: [Str]) {
+  if lines.find_where(line => other_breaks.any(other => line.contains(other))) is some(at) {
+    fail BadInput { message: "there's a line break other than LF or CR LF, on line {at + 1}" }
+  }
 }
 
 const separators: [csv.Separator; 4] = [',', ';', '\t', '|']
