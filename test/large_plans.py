@@ -36,6 +36,12 @@ def varied_pot(_number):
     return measures, rng.randint(1, 10**9)
 
 
+def maybe_bellied(number):
+    """Half of these have a belly wider than their top, though their mouths are wide."""
+    (*measures, top), quantity = varied_pot(number)
+    return (*measures, top + rng.choice((0, rng.randint(1, 100)))), quantity
+
+
 def thimble(_number):
     """A single layer takes 1,000 nests of these."""
     top = rng.randint(8, 24)
@@ -90,6 +96,7 @@ def audit_block(block, pots, padding, straw, measures_gaps):
     assert placed.total() <= 1000
     assert top == level - padding - 20 <= HEIGHT
     for entry in entries:
+        assert len(entry.models) == 1 or all(pots[m][-1] == pots[m][2] for m in entry.models)
         outer, *nested = (pots[model][-2] for model in entry.models)
         assert entry.grams == outer + sum(each + straw for each in nested) <= LIFTING_KG * 1000
     assert grams == sum(entry.copies * entry.grams for entry in entries) <= LOAD_KG * 1000
@@ -133,3 +140,4 @@ plan_and_audit(saucer, padding=1)
 plan_and_audit(jar_for_every_gap, padding=0)
 plan_and_audit(varied_pot, padding=10, straw=10_000)
 plan_and_audit(thimble, padding=1, straw=300)
+plan_and_audit(maybe_bellied, padding=10)
