@@ -1,7 +1,10 @@
 # Notes
 
 ## Open questions
-None.
+- Should the lone byte 0x85 be refused in a header? It's `…` in Windows-1252, which has to be read as
+  text, but it's U+0085 in Latin-1. So an order in Latin-1 whose lines end in it, and whose last
+  column isn't used, still passes for an empty one. It gets the warning that it may be cut short,
+  unless it also ends in LF, which is a gap in rule 8.
 
 ## Rules that must always hold
 1. Every pot that I ordered is on the list exactly once, and no other pot is. In a plan, it's on
@@ -47,8 +50,9 @@ None.
 - A CR alone isn't a line ending, so a file that's cut between its last CR and LF is refused.
 - Warnings come after the list or plan, with the catalogue's first. A run that's refused, or whose
   output is lost, has none.
-- Each row that may have a thousands comma gets its own warning, even if its pot isn't ordered. Spaces
-  and quotes round its cells don't count. `quantity` and `weight_g` are looked for in both files.
+- Each row that may have a thousands comma gets its own warning, even if its pot isn't ordered.
+  Spaces and quotes round its cells don't count. `quantity` and `weight_g` are looked for in both
+  files.
 - In a file with tabs, a quoted cell that holds a tab doesn't count as empty, since it may be two
   ditto marks.
 - The order of the lines in either file doesn't change the list.

@@ -84,8 +84,10 @@ Both files are CSV with a header, and a row is one line. A file is refused if an
 break (LF or CR), even in the header or in a column that isn't used. A ditto mark (`"`) opens a
 quoted cell, so it's refused too. A quoted cell on one line may hold separators and doubled quotes.
 
-Lines end in LF or CR LF. A file is refused if it has U+2028, U+2029, U+0085, a vertical tab or a form
-feed anywhere. The first three are looked for as UTF-8, so a Windows-1252 `…` is still just text.
+Lines end in LF or CR LF. A file is refused if it has U+2028, U+2029, U+0085, a vertical tab or a
+form feed anywhere. They're looked for as UTF-8, so a Windows-1252 `…` is still just text. Latin-1
+writes U+0085 as that same byte, so lines that end in it are read as one. The only sign of that is
+the warning that the file may be cut short, and there's none if it ends in LF.
 
 The order has the columns `model` and `quantity`. The catalogue has these, in whole numbers. Any pot
 but a jar is taken to be round, with straight sides and a collar at the top.
@@ -154,8 +156,8 @@ kept apart if the catalogue gives its belly.
 **Proved,** of every run:
 - It prints at most one list or plan. Apart from `--help`, it only exits with 0 once that's written.
 - If the options and the rows can be read, it prints a list unless a model is listed twice or is
-  unknown, there are more than 2^56 of one, an ordered pot has a bad belly or is too heavy by
-  itself, the old reader disagrees, or the write fails.
+  unknown, there are more than 2^56 of one, an ordered pot has a bad belly or is too heavy by itself,
+  the old reader disagrees, or the write fails.
 - A plan is only refused for those reasons and two more: an ordered jar has no belly, or an ordered
   pot doesn't fit on an empty pallet.
 - The packing and the loading always finish, and the packing never crashes. Nothing in this program's
@@ -168,9 +170,11 @@ placed on that pallet. It's proved that a list or a plan is only printed after t
 
 **Only tested:**
 - Turning a file's text into rows (`read_rows`), a cell into a belly, and the command line into
-  options. Generated files, in every layout that NOTES.md allows, have to give back each of
-  their rows, and be refused if a cell has a line break. So it's tested, and not proved, that no line
-  is dropped or read as part of another.
+  options. Generated files, in every layout that NOTES.md allows, have to give back each of their
+  rows, and be refused if they have a line break in a cell, or one of another kind anywhere. So it's
+  tested, and not proved, that no line is dropped or read as part of another.
+- Which files and lines get a warning, and that a warning changes nothing else, even if it can't be
+  written.
 - That no other pot is mistaken for a jar, and so left by itself or refused for having no belly.
 - The messages, and which exit code each failure has.
 - All of the Python, and that its limit on brackets is the same as ours.

@@ -1,4 +1,5 @@
 # Reviews
+The owner has since decided every case below. README.md and NOTES.md have the rules that hold today.
 
 ## 2027-01-09, of db11357
 **No bug found.**

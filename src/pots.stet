@@ -35,7 +35,7 @@ pub Belly is Shown {
     match self {
       :unstated => ""
       :stated(width) => "{width}"
-      :unreadable => "-1"
+      :unreadable => "-1"  // Any text will do that's read back as unreadable.
     }
   }
 }
