@@ -187,6 +187,6 @@ placed on that pallet. It's proved that a list or a plan is only printed after t
 
 A list for 1,000 models takes under a second, whatever its quantities, and one for 5,000 takes up to
 about ten. A plan for 200 models on 1200x800x1800 pallets takes a tenth of a second for ordinary
-pots, but a plan can take much longer. Of the two slow ones in REVIEWS.md, 200 models of every size
+pots, but a plan can take much longer. Of the two slowest that are known, 200 models of every size
 from 20 to 500 mm took 4 s, and 5,000 nearly identical models on a low pallet took 29 s. Other runs
 of those took up to 5.5 s and 54 s, and another order could be slower still.
