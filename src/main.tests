@@ -1,6 +1,8 @@
 // These tests run the real main, and the real Python, on a simulated machine.
 import server/scenarios { CommandResult, run_command, write_file }
+import ./messages { bad_measure, cut_short, line_break, other_break, thousands, too_narrow }
 import ./old_module { OldModule }
+import ./samples { catalogue_header }
 
 const catalogue: [u8] = embed "../examples/catalogue.csv"
 const order: [u8] = embed "../examples/order.csv"
@@ -17,6 +19,8 @@ fn with_files(scene: fn()) {
 fn refusal(exit_code: u8, message: Str) -> CommandResult {
   CommandResult { exit_code, stderr: "nestpots: {message}\n" }
 }
+
+fn warning(file: Str, message: Str) -> Text { "nestpots: warning: {file}: {message}\n" }
 
 test "the example in README.md" with scenarios {
   stdout = """
@@ -63,8 +67,6 @@ test "a nest's height leaves room for all the straw under a pot in a shallow bow
   })
 }
 
-const columns = "model,height_mm,base_mm,top_mm,rim_width_mm,rim_height_mm,wall_mm,weight_g\n"
-
 test "a jar travels by itself, unless it's too heavy" with scenarios {
   models = """
     CONCA-60,450,340,600,40,45,20,19000
@@ -82,7 +84,7 @@ test "a jar travels by itself, unless it's too heavy" with scenarios {
 
     """
   with_files(() => {
-    write_file("catalogue", columns + models)
+    write_file("catalogue", "{catalogue_header}\n{models}")
     write_file("order", "model,quantity\nCONCA-60,1\nORCIO-35,2\nVASO-20,5\n")
     expect run_command(usual) == CommandResult { stdout }
 
@@ -95,7 +97,7 @@ test "a jar travels by itself, unless it's too heavy" with scenarios {
 test "a pot with no mouth refuses the catalogue, even if it isn't ordered" with scenarios {
   models = "VASO-20,180,105,200,14,20,8,1100\nTAPPO-10,200,150,100,50,20,10,1500\n"
   with_files(() => {
-    write_file("catalogue", columns + models)
+    write_file("catalogue", "{catalogue_header}\n{models}")
     write_file("order", "model,quantity\nVASO-20,1\n")
     expect run_command(usual)
       == refusal(2, "catalogue: the rim is too wide to leave a mouth, on line 3")
@@ -138,7 +140,7 @@ test "exactly a quarter will do, but not for another model with the same measure
 
     """
   with_files(() => {
-    write_file("catalogue", columns + models)
+    write_file("catalogue", "{catalogue_header}\n{models}")
     write_file("order", "model,quantity\nVASO-20,5\nVASO-20R,1\n")
     expect run_command("catalogue order --padding 23 --lift 30") == CommandResult { stdout }
   })
@@ -169,8 +171,6 @@ test "a column that isn't used may be in Latin-1" with scenarios {
     expect run_command(usual).stdout.contains("\n1 x VASO-20 180mm 1100g\n")
   })
 }
-
-const line_break = "a cell has a line break, or a quote isn't closed"
 
 test "ditto marks in an order don't swallow its lines" with scenarios {
   with_files(() => {
@@ -210,8 +210,7 @@ test "an order with other line endings isn't taken for an empty one" with scenar
   ending = each("\u{2028}", "\u{85}", "\u{2029}", "\u{b}", "\u{c}")
   with_files(() => {
     write_file("order", "model,quantity,note{ending}VASO-20,2,a{ending}")
-    expect run_command(usual)
-      == refusal(2, "order: there's a line break other than LF or CR LF, on line 1")
+    expect run_command(usual) == refusal(2, "order: {other_break}, on line 1")
   })
 }
 
@@ -219,9 +218,8 @@ test "a catalogue is refused for another line break too, before any other mistak
   ending = each("\u{2028}", "\u{85}", "\u{2029}", "\u{b}", "\u{c}")
   with_files(() => {
     // The byte before it is a Latin-1 letter, which would begin a longer character in UTF-8.
-    write_file("catalogue", concat([columns, "VASO-20,180\n", [0xe2], ending, "\n"]))
-    expect run_command(usual)
-      == refusal(2, "catalogue: there's a line break other than LF or CR LF, on line 3")
+    write_file("catalogue", concat([catalogue_header, "\nVASO-20,180\n", [0xe2], ending, "\n"]))
+    expect run_command(usual) == refusal(2, "catalogue: {other_break}, on line 3")
   })
 }
 
@@ -439,7 +437,7 @@ test "a nest is no heavier than the pallet allows" with scenarios {
 }
 
 const with_jars = """
-  model,height_mm,base_mm,top_mm,rim_width_mm,rim_height_mm,wall_mm,weight_g,belly_mm
+  {catalogue_header},belly_mm
   VASO-40,350,220,400,25,35,14,7000,
   VASO-20,180,105,200,14,20,8,1100,n/a
   ORCIO-35,350,240,220,20,25,12,6500,421
@@ -556,7 +554,7 @@ test "a belly makes a jar if it's a millimetre over the top, but not if it's equ
 
     """
   with_files(() => {
-    write_file("catalogue", "{columns.trim()},belly_mm\n{models}")
+    write_file("catalogue", "{catalogue_header},belly_mm\n{models}")
     write_file("order", "model,quantity,note\n{lines}")
     expect run_command(usual) == CommandResult { stdout }
   })
@@ -564,10 +562,7 @@ test "a belly makes a jar if it's a millimetre over the top, but not if it's equ
 
 test "an ordered pot's bad belly refuses a list or a plan, before any pot that's too heavy"
     with scenarios {
-  (belly, problem) = each(
-    ("70 cm", "isn't a whole number from 1 to 100,000"),
-    ("399", "is less than its base or its top"),
-  )
+  (belly, problem) = each(("70 cm", bad_measure), ("399", too_narrow))
   with_files(() => {
     write_file("catalogue", with_orcio(belly))
     write_file("order", "model,quantity\nORCIO,1\nCONCA-60,1\n")
@@ -789,24 +784,23 @@ test "the straw is read as it's stated, or else refused" with scenarios {
   })
 }
 
-fn cut_short(file: Str) -> Text {
-  "nestpots: warning: {file}: the last line has no line ending, so the file may be cut short\n"
-}
-
 test "a catalogue that has lost its last three bytes is warned of" with scenarios {
   stdout = "PALLET LIST\n1 x CONCA-60[CILINDRO-30] 450mm 19060g\nTOTAL 1 nests 2 pots\n"
   with_files(() => {
     write_file("catalogue", catalogue[..catalogue.size - 3])
     write_file("order", "model,quantity\nCILINDRO-30,1\nCONCA-60,1\n")
     expect run_command("catalogue order --padding 10 --lift 20")
-      == CommandResult { stdout, stderr: cut_short("catalogue") }
+      == CommandResult { stdout, stderr: warning("catalogue", cut_short) }
   })
 }
 
 test "wherever a file is cut within a line, it's refused, or read as it stands with a warning"
     with scenarios {
   (file, whole) = each(
-    ("catalogue", "{columns}VASO-30,260,160,300,20,28,11,3200\nVASO-20,180,105,200,14,20,8,1100\n"),
+    (
+      "catalogue",
+      "{catalogue_header}\nVASO-30,260,160,300,20,28,11,3200\nVASO-20,180,105,200,14,20,8,1100\n",
+    ),
     ("order", "model,quantity,note\nVASO-30,2,red\n  \nVASO-20,1,\n"),
     ("order", "model;quantity\nVASO-30;2\nVASO-20;12\n"),
   )
@@ -824,7 +818,7 @@ test "wherever a file is cut within a line, it's refused, or read as it stands w
       write_file(file, kept)
       expect run_command(command)
         == if ended.exit_code == 0 {
-          CommandResult { stdout: ended.stdout, stderr: cut_short(file) }
+          CommandResult { stdout: ended.stdout, stderr: warning(file, cut_short) }
         } else {
           ended
         }
@@ -836,30 +830,28 @@ test "each file has its own warning, but a refusal has none" with scenarios {
   with_files(() => {
     write_file("catalogue", catalogue.trim())
     write_file("order", "model,quantity\nCONCA-60,1")
-    expect run_command(usual).stderr == cut_short("catalogue") + cut_short("order")
+    expect run_command(usual).stderr
+      == warning("catalogue", cut_short) + warning("order", cut_short)
     expect run_command("catalogue order --padding 10 --lift 18.5")
       == refusal(1, "one CONCA-60 weighs 19000 g, which is over the 18500 g that may be lifted")
   })
-}
-
-fn thousands(file: Str, line: Int) -> Text {
-  "nestpots: warning: {file}: a thousands comma may have split a number, on line {line}\n"
 }
 
 test "a thousands comma in a quantity is warned of" with scenarios {
   stdout = "PALLET LIST\n1 x VASO-20 180mm 1100g\nTOTAL 1 nests 1 pots\n"
   with_files(() => {
     write_file("order", "model,quantity,note\nVASO-20,1,000\n")
-    expect run_command(usual) == CommandResult { stdout, stderr: thousands("order", 2) }
+    expect run_command(usual) == CommandResult { stdout, stderr: warning("order", thousands(2)) }
   })
 }
 
 test "a thousands comma in a weight is warned of" with scenarios {
   stdout = "PALLET LIST\n1 x VASO-50[VASO-50[VASO-50[VASO-50]]] 781mm 48g\nTOTAL 1 nests 4 pots\n"
   with_files(() => {
-    write_file("catalogue", "{columns.trim()},note\nVASO-50,430,280,500,30,40,16,12,500\n")
+    write_file("catalogue", "{catalogue_header},note\nVASO-50,430,280,500,30,40,16,12,500\n")
     write_file("order", "model,quantity\nVASO-50,4\n")
-    expect run_command(usual) == CommandResult { stdout, stderr: thousands("catalogue", 2) }
+    expect run_command(usual)
+      == CommandResult { stdout, stderr: warning("catalogue", thousands(2)) }
   })
 }
 
@@ -872,13 +864,13 @@ test "every line where a number was typed with thousands commas is warned of, an
   is_plan: Bool,
 ) with scenarios {
   file = if are_weights { "catalogue" } else { "order" }
-  heading = if are_weights { columns.trim() } else { "model,quantity" }
+  heading = if are_weights { catalogue_header } else { "model,quantity" }
   var text = "{heading},note,colour,price\n", stderr = ""
   for at, number in numbers {
     typed = number.with_commas()
     start = if are_weights { "P{at},180,105,200,14,20,8" } else { "VASO-20" }
     text.add("{start},{typed}{",".repeat(3 - typed.count(","))}\n")
-    if number >= 1000 { stderr.add(thousands(file, at + 2)) }
+    if number >= 1000 { stderr.add(warning(file, thousands(at + 2))) }
   }
 
   with_files(() => {

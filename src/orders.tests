@@ -1,11 +1,9 @@
 import random
-import ./samples { Sketch, pot }
-
-const header = "model,height_mm,base_mm,top_mm,rim_width_mm,rim_height_mm,wall_mm,weight_g\n"
-const line_break = "a cell has a line break, or a quote isn't closed"
+import ./messages { bad_measure, cut_short, line_break, other_break, thousands, too_narrow }
+import ./samples { Sketch, catalogue_header, pot }
 
 fn catalogue() -> Catalogue {
-  read_catalogue(header + "A,300,200,370,25,30,12,5000\nB,100,60,100,20,20,10,1000\n")
+  read_catalogue("{catalogue_header}\nA,300,200,370,25,30,12,5000\nB,100,60,100,20,20,10,1000\n")
 }
 
 fn order(text: Str) -> List<Text> {
@@ -60,16 +58,18 @@ table BadPot | row: Str                   | message: Str {
 
 test "a catalogue with an impossible pot is refused" {
   bad = each(BadPot.all)
-  expect read_catalogue(header + bad.row) fails BadInput { message: "{bad.message}, on line 2" }
+  expect read_catalogue("{catalogue_header}\n{bad.row}") fails BadInput {
+    message: "{bad.message}, on line 2",
+  }
 }
 
 test "a catalogue may have a jar, however small its mouth" {
-  expect read_catalogue(header + "B,100,60,{each(41, 79)},20,20,10,1")["B"].is_jar()
+  expect read_catalogue("{catalogue_header}\nB,100,60,{each(41, 79)},20,20,10,1")["B"].is_jar()
 }
 
 test "a catalogue can't list a model twice" {
   expect read_catalogue(
-    header + "B,100,60,100,20,20,10,1\nB,200,60,100,20,20,10,1\n"
+    "{catalogue_header}\nB,100,60,100,20,20,10,1\nB,200,60,100,20,20,10,1\n"
   ) fails BadInput { message: "B is listed again, on line 3" }
 }
 
@@ -122,7 +122,7 @@ test "an order with a line that's unclear is refused" {
 // The catalogue has a planter with a top of 370 mm, and a jar with a base of 260 and a top of 250.
 fn with_bellies(columns: Str, planter: Str, jar: Str) -> Catalogue {
   rows = "A,300,200,370,25,30,12,5000{planter}\nJ,350,260,250,20,25,12,6500{jar}\n"
-  read_catalogue("{header.trim()}{columns}\n{rows}")
+  read_catalogue("{catalogue_header}{columns}\n{rows}")
 }
 
 fn widths(known: Catalogue, planters: Int = 1, jars: Int = 1) -> List<Text> {
@@ -144,9 +144,6 @@ test "a missing column, or a cell with no digit from 1 to 9, gives no belly" {
   }
 }
 
-const bad_measure = "isn't a whole number from 1 to 100,000"
-const too_narrow = "is less than its base or its top"
-
 table BadBelly | planter: Str | jar: Str | problem: Str {
   unit         | "70 cm"      | "421mm"  | bad_measure
   negative     | "-700"       | "-421"   | bad_measure
@@ -165,7 +162,7 @@ test "a bad belly is refused, but only for a pot that's ordered" {
 
 test "two columns of bellies refuse the catalogue, even if it has no pots" {
   rows = each("", "A,300,200,370,25,30,12,5000,,\n", "J,350,240,250,20,25,12,6500,421,421\n")
-  expect read_catalogue("{header.trim()},belly_mm, Belly_mm\n{rows}") fails BadInput {
+  expect read_catalogue("{catalogue_header},belly_mm, Belly_mm\n{rows}") fails BadInput {
     message: "the header has two columns named belly_mm",
   }
 }
@@ -173,14 +170,14 @@ test "two columns of bellies refuse the catalogue, even if it has no pots" {
 test "a belly is written like any other measure" {
   cell =
     each("421", "+421", "0421", `" 421"`, "421.0", "4e2", "4_21", "421mm", "0", "-421", "100000")
-  text = header.trim() + ",belly_mm\nJ,{cell},240,220,20,25,12,6500,{cell}\n"
+  text = "{catalogue_header},belly_mm\nJ,{cell},240,220,20,25,12,6500,{cell}\n"
   belly = read_catalogue(text.replace("J,{cell}", "J,350"))["J"].belly
   expect (if belly is :stated(width) { some(width) } else { none })
     == (read_catalogue(text).get("J").map(jar => jar.height) catch _ { none })
 }
 
 test "bellies are found by the catalogue's separator, whatever other columns are called" {
-  text = header.trim().replace(",", ";")
+  text = catalogue_header.replace(",", ";")
     + ";belly_mm;a,model,belly_mm\nJ;350;240;220;20;25;12;6500;421;a,J,999\n"
   expect read_catalogue(text)["J"].belly == :stated(421)
 }
@@ -264,7 +261,7 @@ test "every measure of a pot is read, however it's laid out" (
   layout: Layout,
   has_bellies: Bool,
 ) {
-  var names = header.trim().split(',').map(name => "{name}")
+  var names = catalogue_header.split(',').map(name => "{name}")
   if has_bellies { names.push("belly_mm") }
   made = sketches.map(sketch => {
     Pot { ..sketch.value.0.pot("P"), belly: if has_bellies { sketch.value.1 } else { :unstated } }
@@ -359,8 +356,6 @@ test "a ditto mark is reported on its own line, whatever comes after it" {
   }
 }
 
-fn thousands(line: Int) -> Text { "a thousands comma may have split a number, on line {line}" }
-
 test "one to three digits, and then exactly three, may be one number" {
   cells = each("1,000", "0,999", "12,500", "999,123", "007,007", " 1 , 000 ", `"1","000"`)
   expect warnings<OrderLine>("model,quantity,note\nA,{cells}\n") == [thousands(2)]
@@ -376,7 +371,7 @@ test "a thousands comma is only looked for straight after a quantity or a weight
   expect warnings<OrderLine>("model,quantity,note,price\nA,1,2,000\n").is_empty()
   expect warnings<OrderLine>("quantity,model\n1,100\n") == [thousands(2)]
   expect warnings<OrderLine>("model,weight_g,quantity,note\nA,12,500,3\n") == [thousands(2)]
-  expect warnings<Pot>("{header.trim()},belly_mm\nA,300,200,370,25,30,12,900,421\n")
+  expect warnings<Pot>("{catalogue_header},belly_mm\nA,300,200,370,25,30,12,900,421\n")
     == [thousands(2)]
 }
 
@@ -397,14 +392,10 @@ test "the rows that may have a thousands comma are found in any layout, if it ha
     }
   }
 
-  if not layout.ends {
-    expected.push("the last line has no line ending, so the file may be cut short")
-  }
+  if not layout.ends { expected.push(cut_short) }
 
   expect warnings<OrderLine>(text) == expected
 }
-
-const other_break = "there's a line break other than LF or CR LF"
 
 // Besides LF and CR, these are all the characters that Unicode says must end a line.
 table OtherBreak | text: Str {

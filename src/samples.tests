@@ -1,5 +1,9 @@
-// Pots for the other tests to use.
+// Pots, orders and files for the other tests to use.
 import ./pots { Grams, Length, Model, Pot }
+
+// The header of a catalogue that has no bellies, without its line ending.
+pub const catalogue_header =
+  "model,height_mm,base_mm,top_mm,rim_width_mm,rim_height_mm,wall_mm,weight_g"
 
 // A pot with 10 mm walls, and a rim that's 20 mm wide and 20 mm high.
 pub fn pot(model: Model, height: Length, base: Length, top: Length, grams: Grams = 1000) -> Pot {
