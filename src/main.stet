@@ -19,6 +19,7 @@ import ./plan_meaning
 import ./plans { Plan }
 import ./pots { Grams, Padding, Pot, StrawGrams }
 import ./promise
+import ./sheets
 
 type Thousandths = Decimal(3)
 type Kilograms = Thousandths where 0.001 <= it <= 1_000_000, "must be from 0.001 to 1,000,000 kg"
@@ -92,7 +93,7 @@ fn read_text(file: cli.File) -> Text {
   bytes.utf8_lossy()
 }
 
-fn bad_input(file: cli.File, problem: orders.BadInput) -> Failure {
+fn bad_input(file: cli.File, problem: sheets.BadInput) -> Failure {
   Failure { exit: :bad_input, message: "{file}: {problem.message}" }
 }
 
@@ -285,8 +286,8 @@ fn run(options: Options) {
   }
 
   // These come last, so that a long plan doesn't push them off the screen.
-  warn(options.catalogue, orders.warnings<Pot>(catalogue_text))
-  warn(options.order, orders.warnings<orders.OrderLine>(order_text))
+  warn(options.catalogue, sheets.warnings<Pot>(catalogue_text))
+  warn(options.order, sheets.warnings<orders.OrderLine>(order_text))
 }
 
 fn main() -> u8 {

@@ -3,7 +3,7 @@ import csv
 import ./meaning { wanted }
 import ./packing { Quantities }
 import ./pots { Length, Model, Pot }
-import ./records
+import ./sheets { BadInput, read_rows }
 
 pub type Catalogue = Map<Model, Pot>
 
@@ -15,8 +15,6 @@ OrderLine is csv.Csv
 
 // How wide each ordered pot is from above: a jar at its belly, and any other pot at its rim.
 pub type Widths = Map<Pot, Length>
-
-pub data BadInput { message: Text }
 
 // The total of the order's lines that name a model.
 pub spec fn ordered(lines: [(Int, OrderLine)], model: Text) -> Int {
@@ -171,154 +169,6 @@ fn belly_of(jar: Pot) -> Length {
   :stated(belly) = jar.belly
     else fail BadInput { message: "{jar.model} is a jar, and a plan needs its belly_mm" }
   belly
-}
-
-// Returns the signs that a file may have been misread. A good file can have them too.
-pub fn warnings<T: csv.Csv>(text: Str) -> List<Text> {
-  // A file that can't be split into rows is refused by read_rows, and needs no warning.
-  lines = lines_with_thousands(text.lines(), required_columns<T>()) catch _ { return [] }
-  var found = lines.map(line => "a thousands comma may have split a number, on line {line}")
-  if not text.ends_with("\n") {
-    found.push("the last line has no line ending, so the file may be cut short")
-  }
-
-  found
-}
-
-fn lines_with_thousands(lines: [Str], required: [Text]) -> List<Int> {
-  if find_separator(lines, required) is not some(',') { return [] }
-
-  (header_line, header) = read_header(lines, ',')
-  var found = List<Int>()
-  for at in header_line..lines.size {
-    cells = split_row(lines[at], at + 1, ',') else continue
-    if has_thousands(header, cells) { found.push(at + 1) }
-  }
-
-  found
-}
-
-// Either name counts in either file, since a split in an unused column shifts the cells after it.
-fn has_thousands(header: [Text], cells: [Text]) -> Bool {
-  for at, name in header {
-    if name is "quantity" | "weight_g"
-        and cells.get(at + 1) is some(next)
-        and digit_count(cells[at]) is some(1..=3)
-        and digit_count(next) == 3 {
-      return true
-    }
-  }
-
-  false
-}
-
-// Returns none if the cell has anything but digits, apart from any spaces round them.
-fn digit_count(cell: Str) -> Size? {
-  digits = cell.trim()
-  if digits.bytes.all(c => c.is_digit()) { digits.size } else { none }
-}
-
-// Returns each row with the number of its line.
-pub fn read_rows<T: csv.Csv + Owned>(text: Str) -> List<(Int, T)> {
-  read_table<T>(text) catch csv.ParseError(e) { fail BadInput { message: "{e}" } }
-}
-
-const optional_columns: [Str] = ["belly_mm"]
-
-fn required_columns<T: csv.Csv>() -> List<Text> {
-  csv.column_names<T>().filter(name => not optional_columns.has(name))
-}
-
-// This finds the columns itself, since csv.named_reader would refuse a row of spaces, or two unused
-// columns that have the same name.
-fn read_table<T: csv.Csv + Owned>(text: Str) -> List<(Int, T)> {
-  required = required_columns<T>()
-  lines = text.lines()
-  refuse_other_breaks(lines)
-  separator = find_separator(lines, required) else csv.guess_separator(text)
-  (header_line, header) = read_header(lines, separator)
-  names = csv.column_names<T>().filter(name => required.has(name) or header.has(name))
-  columns = names.map(name => find_column(header, name))
-
-  var rows = List<(Int, T)>()
-  for at in header_line..lines.size {
-    line = at + 1
-    cells = split_row(lines[at], line, separator) else continue
-    if cells.size != header.size { fail csv.ParseError { line, kind: :wrong_cell_count } }
-    used = columns.map(column => copy cells[column])
-    row = records.decode<T>(names, used, optional_columns) catch csv.RecordError(e) {
-      fail BadInput { message: "{csv.RecordError { ..e, line }}" }
-    }
-
-    rows.push((line, row))
-  }
-
-  rows
-}
-
-// Some programs end a line with one of these, but Str.lines would join that line to the next.
-const other_breaks: [Str] = ["\u{b}", "\u{c}", "\u{85}", "\u{2028}", "\u{2029}"]
-
-fn refuse_other_breaks(lines: [Str]) {
-  if lines.find_where(line => other_breaks.any(other => line.contains(other))) is some(at) {
-    fail BadInput { message: "there's a line break other than LF or CR LF, on line {at + 1}" }
-  }
-}
-
-const separators: [csv.Separator; 4] = [',', ';', '\t', '|']
-
-// The separator is the one that gives the header all the columns that it needs. If none does, a
-// guess only serves to say what's wrong.
-fn find_separator(lines: [Str], names: [Text]) -> csv.Separator? {
-  for separator in separators {
-    // A line break isn't caught here, since no other separator would mend it.
-    (_, header) = read_header(lines, separator) catch csv.ParseError(_) { continue }
-    if names.all(name => header.has(name)) { return separator }
-  }
-
-  none
-}
-
-// Returns the first row that isn't empty, with the number of its line.
-fn read_header(lines: [Str], separator: csv.Separator) -> (Size, List<Text>) {
-  for at, text in lines {
-    cells = split_row(text, at + 1, separator) else continue
-    return (at + 1, cells.map(name => name.trim().lower_ascii()))
-  }
-
-  (lines.size, [])
-}
-
-// Returns one line's cells, or none if its row is empty. csv is only given a line at a time, so
-// that a quote, such as a ditto mark, can't take in the lines after it.
-fn split_row(text: Str, line: Size, separator: csv.Separator) -> List<Text>? {
-  if text.has('\r') { fail broken_row(line) }
-
-  var reader = csv.reader_with_blank_lines(text, separator)
-  _ = reader.next() catch e {
-    if e.kind is :unclosed_quote { fail broken_row(line) }
-    fail csv.ParseError { ..e, line }
-  }
-
-  // Two ditto marks with a tab between them look like one blank cell.
-  if reader.row.all(cell => cell.is_blank() and not cell.has(separator)) { return none }
-  copy reader.row
-}
-
-fn broken_row(line: Int) -> BadInput {
-  BadInput { message: "a cell has a line break, or a quote isn't closed, on line {line}" }
-}
-
-// Every column has to be there, or a one-line order with no header would pass for an empty order.
-fn find_column(header: [Text], name: Str) -> Size {
-  claim if succeeds { result < header.size and header[result] == name }
-
-  if header.count(each => each == name) > 1 {
-    fail BadInput { message: "the header has two columns named {name}" }
-  }
-
-  header.find_where(each => each == name)
-    else fail BadInput { message: "the header has no column named {name}" }
 }
 
 // No quantity is negative, so later lines can't bring a total back under the limit.

@@ -8,6 +8,7 @@ import ./pallets { Limits }
 import ./plan_meaning { has_true_outlines, is_loading }
 import ./plans { Plan }
 import ./pots { Grams, Pot, StrawGrams }
+import ./sheets
 
 // The list has as many of each model as the order's lines add up to, and every nest keeps the
 // rules.
@@ -21,8 +22,8 @@ pub spec fn is_right_list(
 ) -> Bool {
   opaque
 
-  orders.read_rows<Pot>(catalogue_csv) returns rows
-    and orders.read_rows<OrderLine>(order_csv) returns lines
+  sheets.read_rows<Pot>(catalogue_csv) returns rows
+    and sheets.read_rows<OrderLine>(order_csv) returns lines
     and (every model: Text { listed(entries, model) == ordered(lines, model) })
     and (every entry in entries {
       is_right_line(entry, rows, padding, lifting_grams, straw_grams)
@@ -74,7 +75,7 @@ pub spec fn is_right_plan(
 }
 
 pub spec fn are_true_widths(widths: Widths, catalogue_csv: Str) -> Bool {
-  orders.read_rows<Pot>(catalogue_csv) returns rows and every pot, width in widths {
+  sheets.read_rows<Pot>(catalogue_csv) returns rows and every pot, width in widths {
     has_width(pot, width) and any row in rows { row.1 == pot }
   }
 }
@@ -123,9 +124,9 @@ pub proof fn from_files(
   order: Quantities,
   rules: Rules,
 ) {
-  require orders.read_rows<Pot>(catalogue_csv) returns rows
+  require sheets.read_rows<Pot>(catalogue_csv) returns rows
     and orders.is_catalogue_of(rows, catalogue)
-  require orders.read_rows<OrderLine>(order_csv) returns lines
+  require sheets.read_rows<OrderLine>(order_csv) returns lines
     and orders.is_order_of(lines, catalogue, order)
   require orders.has_good_bellies(order)
   claim every entries: List<Entry> {
@@ -136,7 +137,7 @@ pub proof fn from_files(
     }
   }
 
-  if orders.read_rows<Pot>(catalogue_csv) returns pot_rows {
+  if sheets.read_rows<Pot>(catalogue_csv) returns pot_rows {
     prove every pot, _ in order {
       any row in pot_rows { row.1 == pot }
     }
@@ -161,9 +162,9 @@ pub proof fn plan_from_files(
   straw_grams: StrawGrams,
   limits: Limits,
 ) {
-  require orders.read_rows<Pot>(catalogue_csv) returns rows
+  require sheets.read_rows<Pot>(catalogue_csv) returns rows
     and orders.is_catalogue_of(rows, catalogue)
-  require orders.read_rows<OrderLine>(order_csv) returns lines
+  require sheets.read_rows<OrderLine>(order_csv) returns lines
     and orders.is_order_of(lines, catalogue, order)
   require orders.has_good_bellies(order)
   require orders.covers_order(widths, order)
