@@ -7,6 +7,7 @@ must only panic explicitly
 import cli
 import io
 import system
+import ./bellies
 import ./layers { Deck, Measure }
 import ./lists
 import ./meaning
@@ -163,12 +164,12 @@ fn print_list(order: packing.Quantities, rules: Rules) {
 
 fn print_plan(
   order: packing.Quantities,
-  widths: orders.Widths,
+  widths: bellies.Widths,
   lift: Grams,
   straw: StrawGrams,
   limits: Limits,
 ) {
-  proved require meaning.has_distinct_models(order) and orders.covers_order(widths, order)
+  proved require meaning.has_distinct_models(order) and bellies.covers_order(widths, order)
 
   // All that's printed is a plan for this order, whose lists have passed their check.
   claim never uses Stdout except [io.write_stdout]
@@ -253,8 +254,8 @@ fn run(options: Options) {
     read_text failed _
       or orders.read_catalogue failed _
       or orders.read_order failed _
-      or orders.check_bellies failed _
-      or orders.widths_of failed _
+      or bellies.check failed _
+      or bellies.widths_of failed _
       or print_list failed _
       or print_plan failed _
   }
@@ -263,12 +264,12 @@ fn run(options: Options) {
   catalogue = orders.read_catalogue(catalogue_text) catch e { fail bad_input(options.catalogue, e) }
   order_text = read_text(options.order)
   order = orders.read_order(order_text, catalogue) catch e { fail bad_input(options.order, e) }
-  orders.check_bellies(order) catch e { fail bad_input(options.catalogue, e) }
+  bellies.check(order) catch e { fail bad_input(options.catalogue, e) }
 
   (lift, straw) = (options.lift.units, options.straw)
   prove lift == grams
   if options.limits() is some(limits) {
-    widths = orders.widths_of(order) catch e { fail bad_input(options.catalogue, e) }
+    widths = bellies.widths_of(order) catch e { fail bad_input(options.catalogue, e) }
     proof promise.plan_from_files(
       catalogue_text, order_text, catalogue, order, widths, lift, straw, limits,
     )

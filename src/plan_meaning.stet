@@ -1,8 +1,8 @@
 // What a loading plan means, and how it's spelled. Only claims use this module.
+import ./bellies { Widths }
 import ./loading { Block, shipped }
 import ./meaning { bracketed, listed, spelled, spelled_totals }
 import ./old_module { Entry }
-import ./orders { Widths }
 import ./pallets { Limits, Outline, Pallet, Place, placed }
 import ./plans { Plan }
 

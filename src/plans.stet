@@ -1,10 +1,10 @@
 // Makes a loading plan, writes it, and checks each pallet's list through the old reader.
+import ./bellies { Widths }
 import ./lists
 import ./loading { Block }
 import ./meaning { spelled }
 import ./nests { Nest }
 import ./old_module { Entry, OldModule }
-import ./orders { Widths }
 import ./packing { Batch }
 import ./pallets { Limits, Outline, Pallet, Waiting, fits_alone }
 import ./plan_meaning { is_true_outline, own_list, spelled_block }

@@ -1,8 +1,9 @@
 // The rules in NOTES.md, as they apply to a printed list or plan. Only claims use this module.
+import ./bellies { Widths, has_good_belly, has_width }
 import ./meaning { describes, describes_all, listed, wanted }
 import ./nests { Nest, Rules }
 import ./old_module { Entry }
-import ./orders { Catalogue, OrderLine, Widths, has_good_belly, has_width, ordered }
+import ./orders { Catalogue, OrderLine, ordered }
 import ./packing { Batch, Quantities }
 import ./pallets { Limits }
 import ./plan_meaning { has_true_outlines, is_loading }
@@ -128,7 +129,7 @@ pub proof fn from_files(
     and orders.is_catalogue_of(rows, catalogue)
   require sheets.read_rows<OrderLine>(order_csv) returns lines
     and orders.is_order_of(lines, catalogue, order)
-  require orders.has_good_bellies(order)
+  require bellies.has_good_bellies(order)
   claim every entries: List<Entry> {
     if is_list_for(entries, order, rules) {
       is_right_list(
@@ -166,8 +167,8 @@ pub proof fn plan_from_files(
     and orders.is_catalogue_of(rows, catalogue)
   require sheets.read_rows<OrderLine>(order_csv) returns lines
     and orders.is_order_of(lines, catalogue, order)
-  require orders.has_good_bellies(order)
-  require orders.covers_order(widths, order)
+  require bellies.has_good_bellies(order)
+  require bellies.covers_order(widths, order)
     and every pot, width in widths { has_width(pot, width) }
 
   spec rules = limits.nest_rules(lifting_grams, straw_grams)
