@@ -5,6 +5,7 @@
 must only panic explicitly
 
 import cli
+import csv
 import io
 import system
 import ./bellies
@@ -13,14 +14,15 @@ import ./lists
 import ./meaning
 import ./nests { Rules }
 import ./old_module { OldModule }
-import ./orders
+import ./orders { OrderLine }
 import ./packing
 import ./pallets { Limits }
 import ./plan_meaning
 import ./plans { Plan }
 import ./pots { Grams, Padding, Pot, StrawGrams }
 import ./promise
-import ./sheets
+import ./sheets { Sheet }
+import ./warnings { Warning }
 
 type Thousandths = Decimal(3)
 type Kilograms = Thousandths where 0.001 <= it <= 1_000_000, "must be from 0.001 to 1,000,000 kg"
@@ -85,22 +87,28 @@ table Exit     | code: u8 {
 data Failure { exit: Exit, message: Text }
 
 // Every cell that's used is ASCII, so other columns may be in any spreadsheet's encoding.
-fn read_text(file: cli.File) -> Text {
+fn read_sheet<T: csv.Csv + Owned>(file: cli.File) -> Sheet<T> {
   claim if succeeds {
-    any io.read(path, _) returned bytes { path == file.path() and result == bytes.utf8_lossy() }
+    any io.read(path, _) returned bytes {
+      path == file.path()
+        and sheets.read<T>(bytes.utf8_lossy()) returns sheet
+        and identical(result, sheet)
+    }
   }
 
+  claim if fails { io.read failed _ or sheets.read failed _ }
+
   bytes = io.read(file.path()) catch e { fail Failure { exit: :bad_input, message: "{e}" } }
-  bytes.utf8_lossy()
+  sheets.read<T>(bytes.utf8_lossy()) catch e { fail bad_input(file, e) }
 }
 
 fn bad_input(file: cli.File, problem: sheets.BadInput) -> Failure {
   Failure { exit: :bad_input, message: "{file}: {problem.message}" }
 }
 
-fn warn(file: cli.File, warnings: [Text]) {
+fn warn(file: cli.File, warnings: [Warning]) {
   for warning in warnings {
-    Log.line("nestpots: warning: {system.unquoted_line("{file}: {warning}")}")
+    Log.line("nestpots: warning: {system.unquoted_line("{file}: {warning.message()}")}")
   }
 }
 
@@ -219,15 +227,15 @@ fn run(options: Options) {
   // Without --pallet, what's printed spells out a right list for the rows of these two files and
   // for these options.
   claim before io.write_stdout(bytes) {
-    options.pallet is not none or any read_text(catalogue_file) returned catalogue_csv {
-      any read_text(order_file) returned order_csv {
+    options.pallet is not none or any read_sheet<Pot>(catalogue_file) returned models {
+      any read_sheet<OrderLine>(order_file) returned lines {
         any OldModule.read(text) returned entries {
           identical(catalogue_file, options.catalogue)
             and identical(order_file, options.order)
             and bytes == text.bytes
             and bytes == meaning.spelled(entries)
             and promise.is_right_list(
-              entries, catalogue_csv, order_csv, options.padding, grams, options.straw,
+              entries, models.rows, lines.rows, options.padding, grams, options.straw,
             )
         }
       }
@@ -236,14 +244,14 @@ fn run(options: Options) {
 
   // With --pallet, it spells out a right plan instead.
   claim before io.write_stdout(bytes) {
-    options.pallet is none or any read_text(catalogue_file) returned catalogue_csv {
-      any read_text(order_file) returned order_csv {
+    options.pallet is none or any read_sheet<Pot>(catalogue_file) returned models {
+      any read_sheet<OrderLine>(order_file) returned lines {
         any Plan.checked_text(plan) returned _ {
           identical(catalogue_file, options.catalogue)
             and identical(order_file, options.order)
             and bytes == plan_meaning.spelled_plan(plan)
             and options.limits() is some(stated)
-            and promise.is_right_plan(plan, catalogue_csv, order_csv, grams, options.straw, stated)
+            and promise.is_right_plan(plan, models.rows, lines.rows, grams, options.straw, stated)
         }
       }
     }
@@ -251,19 +259,25 @@ fn run(options: Options) {
 
   // It has no reasons of its own to refuse.
   claim if fails {
-    read_text failed _
-      or orders.read_catalogue failed _
-      or orders.read_order failed _
+    read_sheet failed _
+      or orders.build_catalogue failed _
+      or orders.build_order failed _
       or bellies.check failed _
       or bellies.widths_of failed _
       or print_list failed _
       or print_plan failed _
   }
 
-  catalogue_text = read_text(options.catalogue)
-  catalogue = orders.read_catalogue(catalogue_text) catch e { fail bad_input(options.catalogue, e) }
-  order_text = read_text(options.order)
-  order = orders.read_order(order_text, catalogue) catch e { fail bad_input(options.order, e) }
+  catalogue_sheet = read_sheet<Pot>(options.catalogue)
+  catalogue = orders.build_catalogue(catalogue_sheet.rows) catch e {
+    fail bad_input(options.catalogue, e)
+  }
+
+  order_sheet = read_sheet<OrderLine>(options.order)
+  order = orders.build_order(order_sheet.rows, catalogue) catch e {
+    fail bad_input(options.order, e)
+  }
+
   bellies.check(order) catch e { fail bad_input(options.catalogue, e) }
 
   (lift, straw) = (options.lift.units, options.straw)
@@ -271,24 +285,24 @@ fn run(options: Options) {
   if options.limits() is some(limits) {
     widths = bellies.widths_of(order) catch e { fail bad_input(options.catalogue, e) }
     proof promise.plan_from_files(
-      catalogue_text, order_text, catalogue, order, widths, lift, straw, limits,
+      catalogue_sheet.rows, order_sheet.rows, catalogue, order, widths, lift, straw, limits,
     )
     prove every plan: Plan {
       if promise.is_plan_for(plan, order, widths, limits.nest_rules(lift, straw), limits) {
-        promise.is_right_plan(plan, catalogue_text, order_text, grams, straw, limits)
+        promise.is_right_plan(plan, catalogue_sheet.rows, order_sheet.rows, grams, straw, limits)
       }
     }
 
     print_plan(order, widths, lift, straw, limits)
   } else {
     rules = Rules { padding: options.padding, lifting_grams: lift, straw_grams: straw }
-    proof promise.from_files(catalogue_text, order_text, catalogue, order, rules)
+    proof promise.from_files(catalogue_sheet.rows, order_sheet.rows, catalogue, order, rules)
     print_list(order, rules)
   }
 
   // These come last, so that a long plan doesn't push them off the screen.
-  warn(options.catalogue, sheets.warnings<Pot>(catalogue_text))
-  warn(options.order, sheets.warnings<orders.OrderLine>(order_text))
+  warn(options.catalogue, catalogue_sheet.warnings)
+  warn(options.order, order_sheet.warnings)
 }
 
 fn main() -> u8 {

@@ -1,9 +1,10 @@
-// Reads the catalogue and the order, which are both CSV.
+// Builds the catalogue and the order from the rows of their files. Each row comes with the number
+// of its line.
 import csv
 import ./meaning { wanted }
 import ./packing { Quantities }
 import ./pots { Model, Pot }
-import ./sheets { BadInput, read_rows }
+import ./sheets { BadInput }
 
 pub type Catalogue = Map<Model, Pot>
 
@@ -36,19 +37,16 @@ pub spec fn is_order_of(
     and (every model: Text { wanted(order, model) == ordered(lines, model) })
 }
 
-pub fn read_catalogue(text: Str) -> Catalogue {
-  claim if succeeds {
-    read_rows<Pot>(text) returns rows and is_catalogue_of(rows, result)
-  }
+pub fn build_catalogue(rows: [(Int, Pot)]) -> Catalogue {
+  claim if succeeds { is_catalogue_of(rows, result) }
 
-  // A catalogue whose rows can be read is only refused for a model that's listed twice.
-  claim if fails and read_rows<Pot>(text) returns rows {
+  // It's only refused for a model that's listed twice.
+  claim if fails {
     any at, row in rows {
       any earlier in rows[..at] { earlier.1.model == row.1.model }
     }
   }
 
-  rows = read_rows<Pot>(text)
   var catalogue = Catalogue()
   for at, (line, pot) in rows {
     invariant is_catalogue_of(rows[..at], catalogue)
@@ -64,20 +62,21 @@ pub fn read_catalogue(text: Str) -> Catalogue {
 }
 
 // Lines that name the same model add up, to at most `most_of_a_model`. Only tests lower that.
-pub fn read_order(text: Str, catalogue: Catalogue, most_of_a_model: Size = 1 << 56) -> Quantities {
+pub fn build_order(
+  lines: [(Int, OrderLine)],
+  catalogue: Catalogue,
+  most_of_a_model: Size = 1 << 56,
+) -> Quantities {
   proved require every model, pot in catalogue { pot.model == model }
-  claim if succeeds {
-    read_rows<OrderLine>(text) returns lines and is_order_of(lines, catalogue, result)
-  }
+  claim if succeeds { is_order_of(lines, catalogue, result) }
 
-  // An order whose lines can be read is only refused for an unknown model, or for too many of one.
-  claim if fails and read_rows<OrderLine>(text) returns lines {
+  // It's only refused for an unknown model, or for too many of one.
+  claim if fails {
     any line in lines {
       not catalogue.has(line.1.model) or ordered(lines, line.1.model) > most_of_a_model
     }
   }
 
-  lines = read_rows<OrderLine>(text)
   var order = Quantities()
   for at, (line, item) in lines {
     invariant is_order_of(lines[..at], catalogue, order)

@@ -1,5 +1,11 @@
 import ./samples { catalogue_header, pot }
 
+pub fn read_catalogue(text: Str) -> Catalogue { build_catalogue(sheets.read<Pot>(text).rows) }
+
+pub fn read_order(text: Str, known: Catalogue) -> Quantities {
+  build_order(sheets.read<OrderLine>(text).rows, known)
+}
+
 fn catalogue() -> Catalogue {
   read_catalogue("{catalogue_header}\nA,300,200,370,25,30,12,5000\nB,100,60,100,20,20,10,1000\n")
 }
@@ -30,11 +36,14 @@ test "lines for the same model add up" {
   expect totals("model,quantity\n").is_empty()
 }
 
-// The real limit takes 72 million lines to reach, and used to end in a panic.
+// The real limit takes 72 million lines to reach.
 test "lines that add up to too many of a model are refused" {
   text = "model,quantity\nA,6\nB,10\nA,4\n"
-  expect read_order(text, catalogue(), most_of_a_model: 10).values() == [10, 10]
-  expect read_order(text + "A,1\n", catalogue(), most_of_a_model: 10) fails BadInput {
+  lines = sheets.read<OrderLine>(text).rows
+  expect build_order(lines, catalogue(), most_of_a_model: 10).values() == [10, 10]
+
+  one_more = sheets.read<OrderLine>(text + "A,1\n").rows
+  expect build_order(one_more, catalogue(), most_of_a_model: 10) fails BadInput {
     message: "there are too many of A to count, on line 5",
   }
 }

@@ -9,23 +9,20 @@ import ./pallets { Limits }
 import ./plan_meaning { has_true_outlines, is_loading }
 import ./plans { Plan }
 import ./pots { Grams, Pot, StrawGrams }
-import ./sheets
 
 // The list has as many of each model as the order's lines add up to, and every nest keeps the
 // rules.
 pub spec fn is_right_list(
   entries: [Entry],
-  catalogue_csv: Str,
-  order_csv: Str,
+  rows: [(Int, Pot)],
+  lines: [(Int, OrderLine)],
   padding: Int,
   lifting_grams: Int,
   straw_grams: Int,
 ) -> Bool {
   opaque
 
-  sheets.read_rows<Pot>(catalogue_csv) returns rows
-    and sheets.read_rows<OrderLine>(order_csv) returns lines
-    and (every model: Text { listed(entries, model) == ordered(lines, model) })
+  (every model: Text { listed(entries, model) == ordered(lines, model) })
     and (every entry in entries {
       is_right_line(entry, rows, padding, lifting_grams, straw_grams)
     })
@@ -53,8 +50,8 @@ pub spec fn is_right_line(
 // The pallets are safely loaded with the nests of a right list, by the catalogue's widths.
 pub spec fn is_right_plan(
   plan: Plan,
-  catalogue_csv: Str,
-  order_csv: Str,
+  rows: [(Int, Pot)],
+  lines: [(Int, OrderLine)],
   lifting_grams: Int,
   straw_grams: Int,
   limits: Limits,
@@ -63,20 +60,20 @@ pub spec fn is_right_plan(
 
   is_right_list(
     plan.whole,
-    catalogue_csv,
-    order_csv,
+    rows,
+    lines,
     limits.padding,
     min(lifting_grams, limits.load_grams),
     straw_grams,
   )
     and is_loading(plan, limits)
     and any widths: Widths {
-      has_true_outlines(plan, widths) and are_true_widths(widths, catalogue_csv)
+      has_true_outlines(plan, widths) and are_true_widths(widths, rows)
     }
 }
 
-pub spec fn are_true_widths(widths: Widths, catalogue_csv: Str) -> Bool {
-  sheets.read_rows<Pot>(catalogue_csv) returns rows and every pot, width in widths {
+pub spec fn are_true_widths(widths: Widths, rows: [(Int, Pot)]) -> Bool {
+  every pot, width in widths {
     has_width(pot, width) and any row in rows { row.1 == pot }
   }
 }
@@ -119,43 +116,37 @@ pub proof fn from_packing(batches: [Batch], order: Quantities, rules: Rules) {
 }
 
 pub proof fn from_files(
-  catalogue_csv: Str,
-  order_csv: Str,
+  rows: [(Int, Pot)],
+  lines: [(Int, OrderLine)],
   catalogue: Catalogue,
   order: Quantities,
   rules: Rules,
 ) {
-  require sheets.read_rows<Pot>(catalogue_csv) returns rows
-    and orders.is_catalogue_of(rows, catalogue)
-  require sheets.read_rows<OrderLine>(order_csv) returns lines
-    and orders.is_order_of(lines, catalogue, order)
+  require orders.is_catalogue_of(rows, catalogue)
+  require orders.is_order_of(lines, catalogue, order)
   require bellies.has_good_bellies(order)
   claim every entries: List<Entry> {
     if is_list_for(entries, order, rules) {
-      is_right_list(
-        entries, catalogue_csv, order_csv, rules.padding, rules.lifting_grams, rules.straw_grams,
-      )
+      is_right_list(entries, rows, lines, rules.padding, rules.lifting_grams, rules.straw_grams)
     }
   }
 
-  if sheets.read_rows<Pot>(catalogue_csv) returns pot_rows {
-    prove every pot, _ in order {
-      any row in pot_rows { row.1 == pot }
-    }
+  prove every pot, _ in order {
+    any row in rows { row.1 == pot }
+  }
 
-    prove every entries: List<Entry> {
-      if is_list_for(entries, order, rules) {
-        every entry in entries {
-          is_right_line(entry, pot_rows, rules.padding, rules.lifting_grams, rules.straw_grams)
-        }
+  prove every entries: List<Entry> {
+    if is_list_for(entries, order, rules) {
+      every entry in entries {
+        is_right_line(entry, rows, rules.padding, rules.lifting_grams, rules.straw_grams)
       }
     }
   }
 }
 
 pub proof fn plan_from_files(
-  catalogue_csv: Str,
-  order_csv: Str,
+  rows: [(Int, Pot)],
+  lines: [(Int, OrderLine)],
   catalogue: Catalogue,
   order: Quantities,
   widths: Widths,
@@ -163,10 +154,8 @@ pub proof fn plan_from_files(
   straw_grams: StrawGrams,
   limits: Limits,
 ) {
-  require sheets.read_rows<Pot>(catalogue_csv) returns rows
-    and orders.is_catalogue_of(rows, catalogue)
-  require sheets.read_rows<OrderLine>(order_csv) returns lines
-    and orders.is_order_of(lines, catalogue, order)
+  require orders.is_catalogue_of(rows, catalogue)
+  require orders.is_order_of(lines, catalogue, order)
   require bellies.has_good_bellies(order)
   require bellies.covers_order(widths, order)
     and every pot, width in widths { has_width(pot, width) }
@@ -174,10 +163,10 @@ pub proof fn plan_from_files(
   spec rules = limits.nest_rules(lifting_grams, straw_grams)
   claim every plan: Plan {
     if is_plan_for(plan, order, widths, rules, limits) {
-      is_right_plan(plan, catalogue_csv, order_csv, lifting_grams, straw_grams, limits)
+      is_right_plan(plan, rows, lines, lifting_grams, straw_grams, limits)
     }
   }
 
-  from_files(catalogue_csv, order_csv, catalogue, order, rules)
-  prove are_true_widths(widths, catalogue_csv)
+  from_files(rows, lines, catalogue, order, rules)
+  prove are_true_widths(widths, rows)
 }

@@ -1,69 +1,24 @@
 // Splits a CSV file into its header and rows, and reads each row as a record.
 import csv
 import ./records
+import ./warnings { Warning }
 
 pub data BadInput { message: Text }
 
-// Returns the signs that a file may have been misread. A good file can have them too.
-pub fn warnings<T: csv.Csv>(text: Str) -> List<Text> {
-  // A file that can't be split into rows is refused by read_rows, and needs no warning.
-  lines = lines_with_thousands(text.lines(), required_columns<T>()) catch _ { return [] }
-  var found = lines.map(line => "a thousands comma may have split a number, on line {line}")
-  if not text.ends_with("\n") {
-    found.push("the last line has no line ending, so the file may be cut short")
-  }
-
-  found
-}
-
-fn lines_with_thousands(lines: [Str], required: [Text]) -> List<Int> {
-  if find_separator(lines, required) is not some(',') { return [] }
-
-  (header_line, header) = read_header(lines, ',')
-  var found = List<Int>()
-  for at in header_line..lines.size {
-    cells = split_row(lines[at], at + 1, ',') else continue
-    if has_thousands(header, cells) { found.push(at + 1) }
-  }
-
-  found
-}
-
-// Either name counts in either file, since a split in an unused column shifts the cells after it.
-fn has_thousands(header: [Text], cells: [Text]) -> Bool {
-  for at, name in header {
-    if name is "quantity" | "weight_g"
-        and cells.get(at + 1) is some(next)
-        and digit_count(cells[at]) is some(1..=3)
-        and digit_count(next) == 3 {
-      return true
-    }
-  }
-
-  false
-}
-
-// Returns none if the cell has anything but digits, apart from any spaces round them.
-fn digit_count(cell: Str) -> Size? {
-  digits = cell.trim()
-  if digits.bytes.all(c => c.is_digit()) { digits.size } else { none }
-}
-
-// Returns each row with the number of its line.
-pub fn read_rows<T: csv.Csv + Owned>(text: Str) -> List<(Int, T)> {
-  read_table<T>(text) catch csv.ParseError(e) { fail BadInput { message: "{e}" } }
-}
+// Each row comes with the number of its line.
+pub data Sheet<T> { rows: List<(Int, T)>, warnings: List<Warning> }
 
 const optional_columns: [Str] = ["belly_mm"]
 
-fn required_columns<T: csv.Csv>() -> List<Text> {
-  csv.column_names<T>().filter(name => not optional_columns.has(name))
+// Only the first mistake in a file is reported.
+pub fn read<T: csv.Csv + Owned>(text: Str) -> Sheet<T> {
+  parse<T>(text) catch csv.ParseError(e) { fail BadInput { message: "{e}" } }
 }
 
 // This finds the columns itself, since csv.named_reader would refuse a row of spaces, or two unused
 // columns that have the same name.
-fn read_table<T: csv.Csv + Owned>(text: Str) -> List<(Int, T)> {
-  required = required_columns<T>()
+fn parse<T: csv.Csv + Owned>(text: Str) -> Sheet<T> {
+  required = csv.column_names<T>().filter(name => not optional_columns.has(name))
   lines = text.lines()
   refuse_other_breaks(lines)
   separator = find_separator(lines, required) else csv.guess_separator(text)
@@ -71,7 +26,7 @@ fn read_table<T: csv.Csv + Owned>(text: Str) -> List<(Int, T)> {
   names = csv.column_names<T>().filter(name => required.has(name) or header.has(name))
   columns = names.map(name => find_column(header, name))
 
-  var rows = List<(Int, T)>()
+  var sheet = Sheet<T> { rows: [], warnings: [] }
   for at in header_line..lines.size {
     line = at + 1
     cells = split_row(lines[at], line, separator) else continue
@@ -81,10 +36,15 @@ fn read_table<T: csv.Csv + Owned>(text: Str) -> List<(Int, T)> {
       fail BadInput { message: "{csv.RecordError { ..e, line }}" }
     }
 
-    rows.push((line, row))
+    sheet.rows.push((line, row))
+    if warnings.may_have_thousands(header, cells, separator) {
+      sheet.warnings.push(:thousands(line))
+    }
   }
 
-  rows
+  if warnings.may_be_cut_short(text) { sheet.warnings.push(:cut_short) }
+
+  sheet
 }
 
 // Some programs end a line with one of these, but Str.lines would join that line to the next.

@@ -1,5 +1,5 @@
 import random
-import ./messages { cut_short, line_break, other_break, thousands }
+import ./messages { line_break, other_break }
 import ./orders { OrderLine, totals }
 import ./pots { Pot }
 import ./samples { Sketch, catalogue_header }
@@ -35,22 +35,32 @@ test "an unused column may be full of another separator" {
   expect totals("model,quantity,a;b;c;d\nA,3,a;b;c;d\n") == ["3 A"]
 }
 
-// The proofs begin at the rows that read_rows returns, so these tests lay out a file in every way
-// that NOTES.md allows, and expect each row back with its own line's number.
-table Mark  | text: Str {
-  comma     | ","
-  semicolon | ";"
-  tab       | "\t"
-  bar       | "|"
+test "the first mistake in a file is the one that's reported" {
+  expect totals("model,note\nA,\"\n") fails BadInput {
+    message: "the header has no column named quantity",
+  }
+
+  expect totals("model,quantity\nA,x\nA,\"\n") fails BadInput {
+    message: "quantity: must be a whole number, on line 2",
+  }
 }
 
-type Note = blank | word | quoted
-type Gap = no_gap | empty_line | empty_cells | spaces
+// The proofs begin at the rows that `read` returns, so these tests lay out a file in every way
+// that NOTES.md allows, and expect each row back with its own line's number.
+pub table Mark | text: Str {
+  comma        | ","
+  semicolon    | ";"
+  tab          | "\t"
+  bar          | "|"
+}
 
-data Layout { mark: Mark, seed: u8, shouts: Bool, notes: Int, crlf: Bool, ends: Bool, gap: Gap }
+pub type Note = blank | word | quoted
+pub type Gap = no_gap | empty_line | empty_cells | spaces
+
+pub data Layout { mark: Mark, seed: u8, shouts: Bool, notes: Int, crlf: Bool, ends: Bool, gap: Gap }
   where 0 <= notes <= 2
 
-data Styled<T> { value: T, note: Note, gap: Gap, is_spaced: Bool }
+pub data Styled<T> { value: T, note: Note, gap: Gap, is_spaced: Bool }
 
 fn Gap.text(self, layout: Layout, width: Int) -> Text {
   match self {
@@ -70,7 +80,7 @@ fn Note.text(self) -> Text {
 }
 
 // Returns the file, and the line on which each row starts.
-fn laid_out(names: [Text], rows: [Styled<List<Text>>], layout: Layout) -> (Text, List<Int>) {
+pub fn laid_out(names: [Text], rows: [Styled<List<Text>>], layout: Layout) -> (Text, List<Int>) {
   var columns = List.filled_by(names.size + layout.notes, at => at)
   var rng = random.new(layout.seed)
   rng.shuffle(edit columns)
@@ -94,7 +104,7 @@ fn laid_out(names: [Text], rows: [Styled<List<Text>>], layout: Layout) -> (Text,
   (if layout.crlf { text.replace("\n", "\r\n") } else { text }, starts)
 }
 
-fn Styled.with_cells(self, take cells: List<Text>) -> Styled<List<Text>> {
+pub fn Styled.with_cells(self, take cells: List<Text>) -> Styled<List<Text>> {
   Styled { value: cells, note: @note, gap: @gap, is_spaced: @is_spaced }
 }
 
@@ -104,7 +114,7 @@ test "every line of an order is read, however it's laid out" (
 ) {
   rows = lines.map(line => line.with_cells(["{line.value.model}", "{line.value.quantity}"]))
   (text, starts) = laid_out(["model", "quantity"], rows, layout)
-  found = read_rows<OrderLine>(text)
+  found = read<OrderLine>(text).rows
   expect found.map(row => row.1) == lines.map(line => line.value)
   expect found.map(row => row.0) == starts
 }
@@ -135,7 +145,7 @@ test "every measure of a pot is read, however it's laid out" (
   })
 
   (text, _) = laid_out(names, rows, layout)
-  expect read_rows<Pot>(text).map(row => row.1) == made
+  expect read<Pot>(text).rows.map(row => row.1) == made
 }
 
 // What a person might type in a column that isn't used, with no thought for CSV.
@@ -160,8 +170,9 @@ test "whatever the notes say, each line is read as its own row or the file is re
     text.add(if notes_come_first { "{note.text},P{at},{at}\n" } else { "P{at},{at},{note.text}\n" })
     expected.push("line {at + 2} has {at} P{at}")
 
-    found = read_rows<OrderLine>(text.replace(",", mark.text)) catch _ { continue }
-    expect found.map(((line, item)) => "line {line} has {item.quantity} {item.model}") == expected
+    found = read<OrderLine>(text.replace(",", mark.text)) catch _ { continue }
+    expect found.rows.map(((line, item)) => "line {line} has {item.quantity} {item.model}")
+      == expected
   }
 }
 
@@ -193,7 +204,7 @@ test "a line break in any cell refuses the file, at the line where its row begin
 
   (text, starts) = laid_out(names, rows, layout)
   line = if row > 0 { starts[row - 1] } else if layout.gap is :no_gap { 1 } else { 2 }
-  expect read_rows<OrderLine>(text) fails BadInput { message: "{line_break}, on line {line}" }
+  expect read<OrderLine>(text) fails BadInput { message: "{line_break}, on line {line}" }
 }
 
 test "a row that's empty but for a line break is refused too" {
@@ -212,47 +223,6 @@ test "a ditto mark is reported on its own line, whatever comes after it" {
   expect totals("model,quantity,note\nA,1,\"{rest}") fails BadInput {
     message: "{line_break}, on line 2",
   }
-}
-
-test "one to three digits, and then exactly three, may be one number" {
-  cells = each("1,000", "0,999", "12,500", "999,123", "007,007", " 1 , 000 ", `"1","000"`)
-  expect warnings<OrderLine>("model,quantity,note\nA,{cells}\n") == [thousands(2)]
-}
-
-test "no other pair of cells is taken for one number" {
-  cells = each("1000,000", "+1,000", "1,", "1,00", "1,0000", "1,+00", "1,00a", `1,"000,000"`)
-  expect warnings<OrderLine>("model,quantity,note\nA,{cells}\n").is_empty()
-}
-
-test "a thousands comma is only looked for straight after a quantity or a weight" {
-  expect warnings<OrderLine>("model,note,quantity\nA,1,100\n100,100,1\n").is_empty()
-  expect warnings<OrderLine>("model,quantity,note,price\nA,1,2,000\n").is_empty()
-  expect warnings<OrderLine>("quantity,model\n1,100\n") == [thousands(2)]
-  expect warnings<OrderLine>("model,weight_g,quantity,note\nA,12,500,3\n") == [thousands(2)]
-  expect warnings<Pot>("{catalogue_header},belly_mm\nA,300,200,370,25,30,12,900,421\n")
-    == [thousands(2)]
-}
-
-test "the rows that may have a thousands comma are found in any layout, if it has commas" (
-  rows: List<Styled<(u16, u16)>>,
-  layout: Layout,
-) {
-  // The two cells go in as one column, so that they stay side by side.
-  mark = layout.mark.text
-  pairs = rows.map(row => row.with_cells(["A", "{row.value.0}{mark}{row.value.1}"]))
-  (text, starts) = laid_out(["model", "quantity{mark}next"], pairs, layout)
-
-  var expected = List<Text>()
-  for at, row in rows {
-    (quantity, next) = row.value
-    if mark == "," and quantity < 1000 and 100 <= next < 1000 {
-      expected.push(thousands(starts[at]))
-    }
-  }
-
-  if not layout.ends { expected.push(cut_short) }
-
-  expect warnings<OrderLine>(text) == expected
 }
 
 // Besides LF and CR, these are all the characters that Unicode says must end a line.
@@ -274,7 +244,7 @@ test "any other line break refuses a file at its line, wherever it is" (
   (text, _) = laid_out(["model", "quantity"], rows, layout)
   for at in 0..=text.size {
     line = text[..at].count("\n") + 1
-    expect read_rows<OrderLine>("{text[..at]}{other.text}{text[at..]}") fails BadInput {
+    expect read<OrderLine>("{text[..at]}{other.text}{text[at..]}") fails BadInput {
       message: "{other_break}, on line {line}",
     }
   }
