@@ -1,10 +1,7 @@
 // Checks the bellies of the pots that are ordered. Any other pot's cell may hold anything.
 import ./packing { Quantities }
-import ./pots { Length, Pot }
+import ./pots { Pot }
 import ./sheets { BadInput }
-
-// How wide each ordered pot is from above: a jar at its belly, and any other pot at its rim.
-pub type Widths = Map<Pot, Length>
 
 // If the catalogue gives the pot a belly, it's a valid measure, and at least its base and its top.
 pub spec fn has_good_belly(pot: Pot) -> Bool {
@@ -15,17 +12,17 @@ pub spec fn has_good_bellies(order: Quantities) -> Bool {
   every pot, quantity in order { quantity == 0 or has_good_belly(pot) }
 }
 
-// No part of the pot is wider than this, and it's the pot's belly or else its top.
-pub spec fn has_width(pot: Pot, width: Int) -> Bool {
-  width >= max(pot.base, pot.top) and match pot.belly {
-    :stated(belly) => width == belly
-    :unstated => width == pot.top and not pot.is_jar()
+// No part of the pot is wider than `width` says, and that's the pot's belly or else its top.
+pub spec fn has_true_width(pot: Pot) -> Bool {
+  pot.width() >= max(pot.base, pot.top) and match pot.belly {
+    :stated(belly) => pot.width() == belly
+    :unstated => pot.width() == pot.top and not pot.is_jar()
     :unreadable => false
   }
 }
 
-pub spec fn covers_order(widths: Widths, order: Quantities) -> Bool {
-  every pot: Pot { widths.has(pot) == (packing.stock(order, pot) > 0) }
+pub spec fn has_true_widths(order: Quantities) -> Bool {
+  every pot, quantity in order { quantity == 0 or has_true_width(pot) }
 }
 
 pub fn check(order: Quantities) {
@@ -46,31 +43,19 @@ fn bad_belly(pot: Pot, problem: Str) -> BadInput {
   BadInput { message: "the belly_mm of {pot.model} {problem}" }
 }
 
-pub fn widths_of(order: Quantities) -> Widths {
+// A plan needs every pot's width, and only its belly gives a jar's.
+pub fn check_jars(order: Quantities) {
   proved require has_good_bellies(order)
-  claim if succeeds {
-    covers_order(result, order) and every pot, width in result { has_width(pot, width) }
-  }
+  claim if succeeds { has_true_widths(order) }
 
   // It only refuses an ordered jar that has no belly.
   claim if fails {
     any pot, quantity in order { quantity > 0 and pot.is_jar() and pot.belly is :unstated }
   }
 
-  ordered_pots = order.keys().filter(pot => order[pot] > 0)
-  var widths = Widths()
-  for at, pot in ordered_pots {
-    invariant every each: Pot { widths.has(each) == ordered_pots[..at].has(each) }
-    invariant every each, width in widths { has_width(each, width) }
-
-    widths[pot] = if pot.is_jar() { belly_of(pot) } else { pot.top }
+  for pot, quantity in order {
+    if quantity > 0 and pot.is_jar() and pot.belly is :unstated {
+      fail BadInput { message: "{pot.model} is a jar, and a plan needs its belly_mm" }
+    }
   }
-
-  widths
-}
-
-fn belly_of(jar: Pot) -> Length {
-  :stated(belly) = jar.belly
-    else fail BadInput { message: "{jar.model} is a jar, and a plan needs its belly_mm" }
-  belly
 }

@@ -11,7 +11,8 @@ fn with_bellies(columns: Str, planter: Str, jar: Str) -> Catalogue {
 fn widths(known: Catalogue, planters: Int = 1, jars: Int = 1) -> List<Text> {
   wanted = read_order("model,quantity\nA,{planters}\nJ,{jars}\n", known)
   check(wanted)
-  widths_of(wanted).map((each, width) => "{each.model} {width}")
+  check_jars(wanted)
+  wanted.keys().filter(each => wanted[each] > 0).map(each => "{each.model} {each.width()}")
 }
 
 test "a jar is as wide as its belly, and any other pot as its rim" {

@@ -170,14 +170,8 @@ fn print_list(order: packing.Quantities, rules: Rules) {
   }
 }
 
-fn print_plan(
-  order: packing.Quantities,
-  widths: bellies.Widths,
-  lift: Grams,
-  straw: StrawGrams,
-  limits: Limits,
-) {
-  proved require meaning.has_distinct_models(order) and bellies.covers_order(widths, order)
+fn print_plan(order: packing.Quantities, lift: Grams, straw: StrawGrams, limits: Limits) {
+  proved require meaning.has_distinct_models(order) and bellies.has_true_widths(order)
 
   // All that's printed is a plan for this order, whose lists have passed their check.
   claim never uses Stdout except [io.write_stdout]
@@ -187,19 +181,21 @@ fn print_plan(
     any Plan.checked_text(checked) returned text {
       bytes == text.bytes
         and bytes == plan_meaning.spelled_plan(checked)
-        and promise.is_plan_for(checked, order, widths, limits.nest_rules(lift, straw), limits)
+        and promise.is_plan_for(checked, order, limits.nest_rules(lift, straw), limits)
     }
   }
 
   // There's a plan unless a pot is unfit by itself, a list fails its check or the write fails.
   claim if fails {
-    (any pot, width in widths { limits.misfit(pot, width) is not none or pot.grams > lift })
+    (any pot, quantity in order {
+      quantity > 0 and (limits.misfit(pot) is not none or pot.grams > lift)
+    })
       or Plan.checked_text failed _
       or io.write_stdout failed _
   }
 
-  for pot, width in widths {
-    if limits.misfit(pot, width) is some(misfit) {
+  for pot, quantity in order {
+    if quantity > 0 and limits.misfit(pot) is some(misfit) {
       message = "one {pot.model} is too {misfit.adjective} for an empty pallet"
       fail Failure { exit: :unfit_pot, message }
     }
@@ -208,7 +204,7 @@ fn print_plan(
   rules = limits.nest_rules(lift, straw)
   batches = packing.pack(order, rules) catch e { fail too_heavy(e, rules) }
   proof meaning.only_ordered_pots(batches, order)
-  plan = Plan(batches, widths, limits)
+  plan = Plan(batches, limits)
   proof meaning.lists_the_order(plan.whole, batches, order)
   proof promise.from_packing(batches, order, rules)
   plan_text = plan.checked_text() catch e { fail failed_check(e, "a pallet's list") }
@@ -263,7 +259,7 @@ fn run(options: Options) {
       or orders.build_catalogue failed _
       or orders.build_order failed _
       or bellies.check failed _
-      or bellies.widths_of failed _
+      or bellies.check_jars failed _
       or print_list failed _
       or print_plan failed _
   }
@@ -283,17 +279,17 @@ fn run(options: Options) {
   (lift, straw) = (options.lift.units, options.straw)
   prove lift == grams
   if options.limits() is some(limits) {
-    widths = bellies.widths_of(order) catch e { fail bad_input(options.catalogue, e) }
+    bellies.check_jars(order) catch e { fail bad_input(options.catalogue, e) }
     proof promise.plan_from_files(
-      catalogue_sheet.rows, order_sheet.rows, catalogue, order, widths, lift, straw, limits,
+      catalogue_sheet.rows, order_sheet.rows, catalogue, order, lift, straw, limits,
     )
     prove every plan: Plan {
-      if promise.is_plan_for(plan, order, widths, limits.nest_rules(lift, straw), limits) {
+      if promise.is_plan_for(plan, order, limits.nest_rules(lift, straw), limits) {
         promise.is_right_plan(plan, catalogue_sheet.rows, order_sheet.rows, grams, straw, limits)
       }
     }
 
-    print_plan(order, widths, lift, straw, limits)
+    print_plan(order, lift, straw, limits)
   } else {
     rules = Rules { padding: options.padding, lifting_grams: lift, straw_grams: straw }
     proof promise.from_files(catalogue_sheet.rows, order_sheet.rows, catalogue, order, rules)

@@ -1,7 +1,7 @@
 // Loads one pallet, a layer at a time.
 import ./layers { Circle, Deck, Layer, Measure, Radius, is_on_deck, spans }
 import ./nests { Rules }
-import ./pots { Grams, Length, Padding, Pot, StrawGrams }
+import ./pots { Grams, Padding, Pot, StrawGrams }
 
 const board_mm = 20
 const max_nests = 1000
@@ -24,15 +24,16 @@ pub table Misfit | adjective: Str {
   too_heavy      | "heavy"
 }
 
-// Says why a pot of this width wouldn't go on an empty pallet by itself.
-pub fn Limits.misfit(self, pot: Pot, width: Length) -> Misfit? {
+// Says why a pot wouldn't go on an empty pallet by itself.
+pub fn Limits.misfit(self, pot: Pot) -> Misfit? {
+  spec even_width = pot.width() + pot.width() % 2
   claim (result is none)
-    == (width + width % 2 <= @deck.length
-      and width + width % 2 <= @deck.width
+    == (even_width <= @deck.length
+      and even_width <= @deck.width
       and pot.height <= @height
       and pot.grams <= @load_grams)
 
-  if width.round_up(2) > min(@deck.length, @deck.width) { return :too_wide }
+  if pot.width().round_up(2) > min(@deck.length, @deck.width) { return :too_wide }
   if pot.height > @height { return :too_tall }
   if pot.grams > @load_grams { return :too_heavy }
 

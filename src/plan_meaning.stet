@@ -1,10 +1,12 @@
 // What a loading plan means, and how it's spelled. Only claims use this module.
-import ./bellies { Widths }
+import ./bellies { has_true_width }
 import ./loading { Block, shipped }
 import ./meaning { bracketed, listed, spelled, spelled_totals }
 import ./old_module { Entry }
+import ./packing { Batch }
 import ./pallets { Limits, Outline, Pallet, Place, placed }
 import ./plans { Plan }
+import ./pots { Pot }
 
 // A pallet's list has the whole list's lines for just the nests that are placed on it.
 pub spec fn own_list(pallet: Pallet, whole: [Entry]) -> [Entry] {
@@ -32,19 +34,23 @@ pub spec fn is_loading(plan: Plan, limits: Limits) -> Bool {
     })
 }
 
-// Each place's outline is true to the nest that's printed beside it.
-pub spec fn has_true_outlines(plan: Plan, widths: Widths) -> Bool {
+pub spec fn pots_in(batches: [Batch]) -> [Pot] { batches.flat_map(batch => batch.nest.pots) }
+
+// Each place's outline is true to the nest that's printed beside it, whose models are `known` pots.
+pub spec fn has_true_outlines(plan: Plan, known: [Pot]) -> Bool {
   every block in plan.blocks {
-    every place in block.pallet.places { is_true_outline(place.outline, plan.whole, widths) }
+    every place in block.pallet.places { is_true_outline(place.outline, plan.whole, known) }
   }
 }
 
-pub spec fn is_true_outline(outline: Outline, whole: [Entry], widths: Widths) -> Bool {
+pub spec fn is_true_outline(outline: Outline, whole: [Entry], known: [Pot]) -> Bool {
   whole.get(outline.line) is some(entry)
     and outline.height == entry.height_mm
     and outline.grams == entry.grams
     and every model in entry.models {
-      any pot, width in widths { pot.model == model and width <= 2 * outline.radius }
+      any pot in known {
+        pot.model == model and has_true_width(pot) and pot.width() <= 2 * outline.radius
+      }
     }
 }
 

@@ -1,5 +1,5 @@
 // Makes a loading plan, writes it, and checks each pallet's list through the old reader.
-import ./bellies { Widths }
+import ./bellies { has_true_width }
 import ./lists
 import ./loading { Block }
 import ./meaning { spelled }
@@ -7,7 +7,7 @@ import ./nests { Nest }
 import ./old_module { Entry, OldModule }
 import ./packing { Batch }
 import ./pallets { Limits, Outline, Pallet, Waiting, fits_alone }
-import ./plan_meaning { is_true_outline, own_list, spelled_block }
+import ./plan_meaning { is_true_outline, own_list, pots_in, spelled_block }
 
 // Each place on a pallet names a line of `whole`, which is the list for the whole order.
 pub type Plan { pub readonly whole: List<Entry>, pub readonly blocks: List<Block> }
@@ -21,21 +21,19 @@ spec fn has_lines_of(pallet: Pallet, whole: [Entry]) -> Bool {
   every place in pallet.places { place.outline.line < whole.size }
 }
 
-pub spec fn fits_empty_pallet(nest: Nest, widths: Widths, limits: Limits) -> Bool {
+pub spec fn fits_empty_pallet(nest: Nest, limits: Limits) -> Bool {
   nest.rules.lifting_grams <= limits.load_grams
     and nest.rules.max_height is some(most)
     and most <= limits.height
-    and every pot in nest.pots {
-      widths.get(pot) is some(width) and limits.misfit(pot, width) is none
-    }
+    and every pot in nest.pots { has_true_width(pot) and limits.misfit(pot) is none }
 }
 
-pub fn Plan.new(batches: [Batch], widths: Widths, limits: Limits) -> Plan {
-  proved require every batch in batches { fits_empty_pallet(batch.nest, widths, limits) }
+pub fn Plan.new(batches: [Batch], limits: Limits) -> Plan {
+  proved require every batch in batches { fits_empty_pallet(batch.nest, limits) }
   claim terminates
   claim meaning.describes_all(result.whole, batches)
   claim plan_meaning.is_loading(result, limits)
-  claim plan_meaning.has_true_outlines(result, widths)
+  claim plan_meaning.has_true_outlines(result, pots_in(batches))
 
   whole = lists.entries_for(batches)
   var queue = List<Waiting>()
@@ -44,17 +42,14 @@ pub fn Plan.new(batches: [Batch], widths: Widths, limits: Limits) -> Plan {
       waiting.copies > 0
         and waiting.taken == 0
         and fits_alone(waiting.outline, limits)
-        and is_true_outline(waiting.outline, whole, widths)
+        and is_true_outline(waiting.outline, whole, pots_in(batches))
     }
 
     invariant every each in 0..batches.size {
       loading.copies_of(queue, each) == if each < line { batches[each].copies } else { 0 }
     }
 
-    queue.push(Waiting {
-      outline: outline_of(batch.nest, line, widths, limits),
-      copies: batch.copies,
-    })
+    queue.push(Waiting { outline: outline_of(batch.nest, line, limits), copies: batch.copies })
   }
 
   blocks = loading.load(queue, limits)
@@ -68,13 +63,13 @@ pub fn Plan.new(batches: [Batch], widths: Widths, limits: Limits) -> Plan {
 }
 
 // The widest pot may be any of them, since a flared one can stand in a narrower straight one.
-fn outline_of(nest: Nest, line: Size, widths: Widths, limits: Limits) -> Outline {
-  proved require fits_empty_pallet(nest, widths, limits)
+fn outline_of(nest: Nest, line: Size, limits: Limits) -> Outline {
+  proved require fits_empty_pallet(nest, limits)
   claim fits_alone(result, limits)
   claim result.line == line and result.height == nest.height() and result.grams == nest.grams()
-  claim every pot in nest.pots { widths[pot] <= 2 * result.radius }
+  claim every pot in nest.pots { pot.width() <= 2 * result.radius }
 
-  width = nest.pots.map(pot => widths[pot]).max() else panic("a nest is never empty")
+  width = nest.pots.map(pot => pot.width()).max() else panic("a nest is never empty")
   Outline { line, radius: width.ceil_div(2), height: nest.height(), grams: nest.grams() }
 }
 

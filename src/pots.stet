@@ -87,6 +87,12 @@ pub fn Pot.is_jar(self) -> Bool {
   @mouth() < @base - 2 * @wall or (@belly is :stated(belly) and belly > @top)
 }
 
+// How wide the pot is from above. That's only known for a jar whose belly is stated, so a plan
+// checks the bellies first.
+pub fn Pot.width(self) -> Length {
+  if @belly is :stated(belly) { belly } else { @top }
+}
+
 // The body's outside width at a level, times the pot's height, so that nothing is rounded.
 fn Pot.scaled_width(self, level: Level) -> Int {
   flare = @mouth() + 2 * @wall - @base

@@ -1,5 +1,5 @@
 // The rules in NOTES.md, as they apply to a printed list or plan. Only claims use this module.
-import ./bellies { Widths, has_good_belly, has_width }
+import ./bellies { has_good_belly }
 import ./meaning { describes, describes_all, listed, wanted }
 import ./nests { Nest, Rules }
 import ./old_module { Entry }
@@ -67,15 +67,7 @@ pub spec fn is_right_plan(
     straw_grams,
   )
     and is_loading(plan, limits)
-    and any widths: Widths {
-      has_true_outlines(plan, widths) and are_true_widths(widths, rows)
-    }
-}
-
-pub spec fn are_true_widths(widths: Widths, rows: [(Int, Pot)]) -> Bool {
-  every pot, width in widths {
-    has_width(pot, width) and any row in rows { row.1 == pot }
-  }
+    and has_true_outlines(plan, rows.map(row => row.1))
 }
 
 // The same rules, for an order that has already been read.
@@ -90,18 +82,12 @@ pub spec fn is_list_for(entries: [Entry], order: Quantities, rules: Rules) -> Bo
     })
 }
 
-pub spec fn is_plan_for(
-  plan: Plan,
-  order: Quantities,
-  widths: Widths,
-  rules: Rules,
-  limits: Limits,
-) -> Bool {
+pub spec fn is_plan_for(plan: Plan, order: Quantities, rules: Rules, limits: Limits) -> Bool {
   opaque
 
   is_list_for(plan.whole, order, rules)
     and is_loading(plan, limits)
-    and has_true_outlines(plan, widths)
+    and has_true_outlines(plan, order.keys())
 }
 
 pub proof fn from_packing(batches: [Batch], order: Quantities, rules: Rules) {
@@ -149,7 +135,6 @@ pub proof fn plan_from_files(
   lines: [(Int, OrderLine)],
   catalogue: Catalogue,
   order: Quantities,
-  widths: Widths,
   lifting_grams: Grams,
   straw_grams: StrawGrams,
   limits: Limits,
@@ -157,16 +142,13 @@ pub proof fn plan_from_files(
   require orders.is_catalogue_of(rows, catalogue)
   require orders.is_order_of(lines, catalogue, order)
   require bellies.has_good_bellies(order)
-  require bellies.covers_order(widths, order)
-    and every pot, width in widths { has_width(pot, width) }
 
   spec rules = limits.nest_rules(lifting_grams, straw_grams)
   claim every plan: Plan {
-    if is_plan_for(plan, order, widths, rules, limits) {
+    if is_plan_for(plan, order, rules, limits) {
       is_right_plan(plan, rows, lines, lifting_grams, straw_grams, limits)
     }
   }
 
   from_files(rows, lines, catalogue, order, rules)
-  prove are_true_widths(widths, rows)
 }
