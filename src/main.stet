@@ -19,7 +19,7 @@ import ./packing
 import ./pallets { Limits }
 import ./plan_meaning
 import ./plans { Plan }
-import ./pots { Grams, Padding, Pot, StrawGrams }
+import ./pots { Padding, Pot, StrawGrams }
 import ./promise
 import ./sheets { Sheet }
 import ./warnings { Warning }
@@ -62,6 +62,15 @@ Options is cli.Cli {
   straw as "--straw GRAMS",
   pallet as "--pallet LENGTHxWIDTHxHEIGHT",
   load as "--load KG"
+}
+
+fn Options.rules(self) -> Rules {
+  claim result.padding == @padding
+    and result.lifting_grams == (@lift * 1000).to_int(:down)
+    and result.straw_grams == @straw
+    and result.max_height is none
+
+  Rules { padding: @padding, lifting_grams: @lift.units, straw_grams: @straw }
 }
 
 fn Options.limits(self) -> Limits? {
@@ -170,7 +179,7 @@ fn print_list(order: packing.Quantities, rules: Rules) {
   }
 }
 
-fn print_plan(order: packing.Quantities, lift: Grams, straw: StrawGrams, limits: Limits) {
+fn print_plan(order: packing.Quantities, rules: Rules, limits: Limits) {
   proved require meaning.has_distinct_models(order) and bellies.has_true_widths(order)
 
   // All that's printed is a plan for this order, whose lists have passed their check.
@@ -181,14 +190,14 @@ fn print_plan(order: packing.Quantities, lift: Grams, straw: StrawGrams, limits:
     any Plan.checked_text(checked) returned text {
       bytes == text.bytes
         and bytes == plan_meaning.spelled_plan(checked)
-        and promise.is_plan_for(checked, order, limits.nest_rules(lift, straw), limits)
+        and promise.is_plan_for(checked, order, limits.tighten(rules), limits)
     }
   }
 
   // There's a plan unless a pot is unfit by itself, a list fails its check or the write fails.
   claim if fails {
     (any pot, quantity in order {
-      quantity > 0 and (limits.misfit(pot) is not none or pot.grams > lift)
+      quantity > 0 and (limits.misfit(pot) is not none or pot.grams > rules.lifting_grams)
     })
       or Plan.checked_text failed _
       or io.write_stdout failed _
@@ -201,12 +210,13 @@ fn print_plan(order: packing.Quantities, lift: Grams, straw: StrawGrams, limits:
     }
   }
 
-  rules = limits.nest_rules(lift, straw)
-  batches = packing.pack(order, rules) catch e { fail too_heavy(e, rules) }
+  nest_rules = limits.tighten(rules)
+  batches = packing.pack(order, nest_rules) catch e { fail too_heavy(e, nest_rules) }
   proof meaning.only_ordered_pots(batches, order)
   plan = Plan(batches, limits)
   proof meaning.lists_the_order(plan.whole, batches, order)
-  proof promise.from_packing(batches, order, rules)
+  proof promise.from_packing(batches, order, nest_rules)
+  proof plan_meaning.outlines_stay_true(plan, plan_meaning.pots_in(batches), order.keys())
   plan_text = plan.checked_text() catch e { fail failed_check(e, "a pallet's list") }
   io.write_stdout(plan_text) catch e {
     fail Failure { exit: :output_lost, message: "the plan is incomplete: {e}" }
@@ -218,8 +228,6 @@ fn run(options: Options) {
   claim io.write_stdout.calls.size <= 1
   claim if succeeds { io.write_stdout returned _ }
 
-  spec grams = (options.lift * 1000).to_int(:down)
-
   // Without --pallet, what's printed spells out a right list for the rows of these two files and
   // for these options.
   claim before io.write_stdout(bytes) {
@@ -230,9 +238,7 @@ fn run(options: Options) {
             and identical(order_file, options.order)
             and bytes == text.bytes
             and bytes == meaning.spelled(entries)
-            and promise.is_right_list(
-              entries, models.rows, lines.rows, options.padding, grams, options.straw,
-            )
+            and promise.is_right_list(entries, models.rows, lines.rows, options.rules())
         }
       }
     }
@@ -247,7 +253,7 @@ fn run(options: Options) {
             and identical(order_file, options.order)
             and bytes == plan_meaning.spelled_plan(plan)
             and options.limits() is some(stated)
-            and promise.is_right_plan(plan, models.rows, lines.rows, grams, options.straw, stated)
+            and promise.is_right_plan(plan, models.rows, lines.rows, options.rules(), stated)
         }
       }
     }
@@ -264,41 +270,23 @@ fn run(options: Options) {
       or print_plan failed _
   }
 
-  catalogue_sheet = read_sheet<Pot>(options.catalogue)
-  catalogue = orders.build_catalogue(catalogue_sheet.rows) catch e {
-    fail bad_input(options.catalogue, e)
-  }
-
-  order_sheet = read_sheet<OrderLine>(options.order)
-  order = orders.build_order(order_sheet.rows, catalogue) catch e {
-    fail bad_input(options.order, e)
-  }
-
+  models = read_sheet<Pot>(options.catalogue)
+  catalogue = orders.build_catalogue(models.rows) catch e { fail bad_input(options.catalogue, e) }
+  lines = read_sheet<OrderLine>(options.order)
+  order = orders.build_order(lines.rows, catalogue) catch e { fail bad_input(options.order, e) }
   bellies.check(order) catch e { fail bad_input(options.catalogue, e) }
+  proof promise.from_rows(models.rows, lines.rows, catalogue, order)
 
-  (lift, straw) = (options.lift.units, options.straw)
-  prove lift == grams
   if options.limits() is some(limits) {
     bellies.check_jars(order) catch e { fail bad_input(options.catalogue, e) }
-    proof promise.plan_from_files(
-      catalogue_sheet.rows, order_sheet.rows, catalogue, order, lift, straw, limits,
-    )
-    prove every plan: Plan {
-      if promise.is_plan_for(plan, order, limits.nest_rules(lift, straw), limits) {
-        promise.is_right_plan(plan, catalogue_sheet.rows, order_sheet.rows, grams, straw, limits)
-      }
-    }
-
-    print_plan(order, lift, straw, limits)
+    print_plan(order, options.rules(), limits)
   } else {
-    rules = Rules { padding: options.padding, lifting_grams: lift, straw_grams: straw }
-    proof promise.from_files(catalogue_sheet.rows, order_sheet.rows, catalogue, order, rules)
-    print_list(order, rules)
+    print_list(order, options.rules())
   }
 
   // These come last, so that a long plan doesn't push them off the screen.
-  warn(options.catalogue, catalogue_sheet.warnings)
-  warn(options.order, order_sheet.warnings)
+  warn(options.catalogue, models.warnings)
+  warn(options.order, lines.warnings)
 }
 
 fn main() -> u8 {

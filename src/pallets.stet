@@ -1,7 +1,7 @@
 // Loads one pallet, a layer at a time.
 import ./layers { Circle, Deck, Layer, Measure, Radius, is_on_deck, spans }
 import ./nests { Rules }
-import ./pots { Grams, Padding, Pot, StrawGrams }
+import ./pots { Grams, Padding, Pot }
 
 const board_mm = 20
 const max_nests = 1000
@@ -9,13 +9,8 @@ const max_nests = 1000
 pub data Limits { deck: Deck, height: Measure, load_grams: Grams, padding: Padding }
 
 // No nest is made taller or heavier than a pallet can take.
-pub fn Limits.nest_rules(self, lifting_grams: Grams, straw_grams: StrawGrams) -> Rules {
-  Rules {
-    padding: @padding,
-    lifting_grams: min(lifting_grams, @load_grams),
-    straw_grams,
-    max_height: @height,
-  }
+pub fn Limits.tighten(self, rules: Rules) -> Rules {
+  Rules { ..rules, lifting_grams: min(rules.lifting_grams, @load_grams), max_height: @height }
 }
 
 pub table Misfit | adjective: Str {

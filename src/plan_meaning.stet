@@ -83,6 +83,11 @@ pub spec fn spelled_places(places: [Place], whole: [Entry]) -> [u8] {
     + "\n".bytes
 }
 
+pub proof fn outlines_stay_true(plan: Plan, known: [Pot], more: [Pot]) {
+  require has_true_outlines(plan, known) and every pot in known { more.has(pot) }
+  claim has_true_outlines(plan, more)
+}
+
 // If each line's nests are all on the pallets, then so are each model's pots.
 pub proof fn every_pot_is_listed(blocks: [Block], whole: [Entry], model: Text) {
   require every line, entry in whole { shipped(blocks, line) == entry.copies }
