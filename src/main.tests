@@ -1,14 +1,28 @@
-// These tests run the real main, and the real Python, on a simulated machine.
+// These tests run the real main, and the real Python, on a simulated machine. The tests in
+// end_to_end/ do too, a topic to a file, with the helpers that are here.
 import server/scenarios { CommandResult, run_command, write_file }
-import ./messages { bad_measure, cut_short, line_break, other_break, thousands, too_narrow }
+import ./messages { cut_short, line_break, other_break, thousands }
 import ./old_module { OldModule }
 import ./samples { catalogue_header }
 
-const catalogue: [u8] = embed "../examples/catalogue.csv"
-const order: [u8] = embed "../examples/order.csv"
-const usual = "catalogue order --padding 10 --lift 30"
+pub const catalogue: [u8] = embed "../examples/catalogue.csv"
+pub const order: [u8] = embed "../examples/order.csv"
 
-fn with_files(scene: fn()) {
+pub const usual = "catalogue order --padding 10 --lift 30"
+pub const euro_pallet = "--pallet 1200x800x1800 --load 600"
+
+// ORCIO-35 and ORCIO-90 are jars, and only the first has a belly.
+pub const jar_catalogue = """
+  {catalogue_header},belly_mm
+  VASO-40,350,220,400,25,35,14,7000,
+  VASO-20,180,105,200,14,20,8,1100,n/a
+  ORCIO-35,350,240,220,20,25,12,6500,421
+  ORCIO-90,900,400,380,40,45,25,62000,
+
+  """
+
+// The machine starts with the example files, named "catalogue" and "order".
+pub fn with_files(scene: fn()) {
   scenarios.run(main, autostart: false, () => {
     write_file("catalogue", catalogue)
     write_file("order", order)
@@ -16,11 +30,11 @@ fn with_files(scene: fn()) {
   })
 }
 
-fn refusal(exit_code: u8, message: Str) -> CommandResult {
+pub fn refusal(exit_code: u8, message: Str) -> CommandResult {
   CommandResult { exit_code, stderr: "nestpots: {message}\n" }
 }
 
-fn warning(file: Str, message: Str) -> Text { "nestpots: warning: {file}: {message}\n" }
+pub fn warning(file: Str, message: Str) -> Text { "nestpots: warning: {file}: {message}\n" }
 
 test "the example in README.md" with scenarios {
   stdout = """
@@ -64,33 +78,6 @@ test "a nest's height leaves room for all the straw under a pot in a shallow bow
     write_file("order", "model,quantity\nCIOTOLA-70,1\nCOPPA,1\n")
     expect run_command("catalogue order --padding 20 --lift 30").stdout
       == "PALLET LIST\n1 x CIOTOLA-70[COPPA] 145mm 12000g\nTOTAL 1 nests 2 pots\n"
-  })
-}
-
-test "a jar travels by itself, unless it's too heavy" with scenarios {
-  models = """
-    CONCA-60,450,340,600,40,45,20,19000
-    VASO-20,180,105,200,14,20,8,1100
-    ORCIO-35,350,240,220,20,25,12,6500
-    ORCIO-90,900,400,380,40,45,25,62000
-
-    """
-  stdout = """
-    PALLET LIST
-    1 x CONCA-60[VASO-20[VASO-20[VASO-20]]] 450mm 22300g
-    2 x ORCIO-35 350mm 6500g
-    1 x VASO-20[VASO-20] 259mm 2200g
-    TOTAL 4 nests 8 pots
-
-    """
-  with_files(() => {
-    write_file("catalogue", "{catalogue_header}\n{models}")
-    write_file("order", "model,quantity\nCONCA-60,1\nORCIO-35,2\nVASO-20,5\n")
-    expect run_command(usual) == CommandResult { stdout }
-
-    write_file("order", "model,quantity\nORCIO-90,1\n")
-    expect run_command(usual)
-      == refusal(1, "one ORCIO-90 weighs 62000 g, which is over the 30000 g that may be lifted")
   })
 }
 
@@ -436,143 +423,6 @@ test "a nest is no heavier than the pallet allows" with scenarios {
   })
 }
 
-const with_jars = """
-  {catalogue_header},belly_mm
-  VASO-40,350,220,400,25,35,14,7000,
-  VASO-20,180,105,200,14,20,8,1100,n/a
-  ORCIO-35,350,240,220,20,25,12,6500,421
-  ORCIO-90,900,400,380,40,45,25,62000,
-
-  """
-
-test "a jar takes the room of its belly" with scenarios {
-  stdout = """
-    1 x PALLET 730mm 40600g
-    LAYER 0mm
-    211,211 ORCIO-35
-    421,589 ORCIO-35
-    643,211 ORCIO-35
-    853,589 ORCIO-35
-    LAYER 380mm
-    211,211 ORCIO-35
-    372,600 VASO-40[VASO-20]
-    PALLET LIST
-    1 x VASO-40[VASO-20] 350mm 8100g
-    5 x ORCIO-35 350mm 6500g
-    TOTAL 6 nests 7 pots
-
-    SHIPMENT 1 pallets 6 nests 7 pots
-
-    """
-  with_files(() => {
-    write_file("catalogue", with_jars)
-    write_file("order", "model,quantity\nVASO-40,1\nORCIO-35,5\nVASO-20,1\nORCIO-90,0\n")
-    expect run_command("{usual} --pallet 1200x800x730 --load 600") == CommandResult { stdout }
-  })
-}
-
-test "a jar with no belly refuses a plan, before any pot that doesn't fit, but not a list"
-    with scenarios {
-  problem = "ORCIO-90 is a jar, and a plan needs its belly_mm"
-  command = "catalogue order --padding 10 --lift 70"
-  with_files(() => {
-    write_file("catalogue", with_jars)
-    write_file("order", "model,quantity\nVASO-40,1\nORCIO-90,1\n")
-    for size in ["1200x800x1800", "1x1x1"] {
-      expect run_command("{command} --pallet {size} --load 600")
-        == refusal(2, "catalogue: {problem}")
-    }
-
-    expect run_command(command).stdout.ends_with("TOTAL 2 nests 2 pots\n")
-  })
-}
-
-// The example catalogue has no bellies, and this adds a pot with a wide mouth that has one.
-fn with_orcio(belly: Str) -> Text {
-  rows = catalogue.utf8_lossy().replace("\n", ",\n").replace("weight_g,", "weight_g,belly_mm")
-  "{rows}ORCIO,600,300,400,40,40,20,30000,{belly}\n"
-}
-
-const euro_pallet = "--pallet 1200x800x1800 --load 600"
-
-test "a pot with a wide mouth and a belly isn't nested" with scenarios {
-  stdout = """
-    PALLET LIST
-    1 x CONCA-60 450mm 19000g
-    1 x ORCIO 600mm 30000g
-    TOTAL 2 nests 2 pots
-
-    """
-  with_files(() => {
-    write_file("catalogue", with_orcio("700"))
-    write_file("order", "model,quantity\nORCIO,1\nCONCA-60,1\n")
-    expect run_command("catalogue order --padding 10 --lift 50") == CommandResult { stdout }
-  })
-}
-
-test "a pot with a wide mouth takes the room of its belly" with scenarios {
-  stdout = """
-    1 x PALLET 1230mm 61100g
-    LAYER 0mm
-    350,350 ORCIO
-    649,700 VASO-20
-    LAYER 630mm
-    350,350 ORCIO
-    PALLET LIST
-    2 x ORCIO 600mm 30000g
-    1 x VASO-20 180mm 1100g
-    TOTAL 3 nests 3 pots
-
-    SHIPMENT 1 pallets 3 nests 3 pots
-
-    """
-  command = "catalogue order --padding 10 --lift 50"
-  with_files(() => {
-    write_file("catalogue", with_orcio("700"))
-    write_file("order", "model,quantity\nORCIO,2\nVASO-20,1\n")
-    expect run_command("{command} {euro_pallet}") == CommandResult { stdout }
-    expect run_command("{command} --pallet 1200x699x1800 --load 600")
-      == refusal(1, "one ORCIO is too wide for an empty pallet")
-  })
-}
-
-test "a belly makes a jar if it's a millimetre over the top, but not if it's equal" with scenarios {
-  models = """
-    VASO-50,430,280,500,30,40,16,12500,0
-    VASO-40,350,220,400,25,35,14,7000,400
-    VASO-30,260,160,300,20,28,11,3200,301
-    VASO-20,180,105,200,14,20,8,1100,n/a
-    ORCIO,600,300,400,40,40,20,30000,70 cm
-
-    """
-  lines = "VASO-50,1,for Åre\nVASO-40,2,\nVASO-30,2,\nVASO-20,1,\nORCIO,0,\n"
-  stdout = """
-    PALLET LIST
-    1 x VASO-50[VASO-40[VASO-40[VASO-20]]] 528mm 27600g
-    2 x VASO-30 260mm 3200g
-    TOTAL 3 nests 6 pots
-
-    """
-  with_files(() => {
-    write_file("catalogue", "{catalogue_header},belly_mm\n{models}")
-    write_file("order", "model,quantity,note\n{lines}")
-    expect run_command(usual) == CommandResult { stdout }
-  })
-}
-
-test "an ordered pot's bad belly refuses a list or a plan, before any pot that's too heavy"
-    with scenarios {
-  (belly, problem) = each(("70 cm", bad_measure), ("399", too_narrow))
-  with_files(() => {
-    write_file("catalogue", with_orcio(belly))
-    write_file("order", "model,quantity\nORCIO,1\nCONCA-60,1\n")
-    for options in ["--lift 50", "--lift 1", "--lift 50 {euro_pallet}"] {
-      expect run_command("catalogue order --padding 10 {options}")
-        == refusal(2, "catalogue: the belly_mm of ORCIO {problem}")
-    }
-  })
-}
-
 table SmallPallet | options: Str                         | adjective: Str {
   narrow          | "--pallet 800x599x1800 --load 600"   | "wide"
   short           | "--pallet 599x800x1800 --load 600"   | "wide"
@@ -601,17 +451,6 @@ test "a pot may meet every limit exactly, but still has to be lifted" with scena
       .starts_with("2 x PALLET 450mm 19000g\nLAYER 0mm\n300,300 CONCA-60\nPALLET LIST\n")
     expect run_command("catalogue order {options} --lift 18.5")
       == refusal(1, "one CONCA-60 weighs 19000 g, which is over the 18500 g that may be lifted")
-  })
-}
-
-test "an odd width is rounded up before it's compared with the deck" with scenarios {
-  with_files(() => {
-    write_file("catalogue", with_jars)
-    write_file("order", "model,quantity\nORCIO-35,1\n")
-    expect run_command("{usual} --pallet 422x422x350 --load 600").stdout
-      .contains("211,211 ORCIO-35")
-    expect run_command("{usual} --pallet 422x421x350 --load 600")
-      == refusal(1, "one ORCIO-35 is too wide for an empty pallet")
   })
 }
 
@@ -646,121 +485,6 @@ test "a plan with a list that fails its check isn't printed" with scenarios {
   })
 }
 
-test "a list's weights have the straw of each nested pot" with scenarios {
-  stdout = """
-    PALLET LIST
-    2 x CONCA-60[VASO-40[CIOTOLA-35[VASO-20]]] 470mm 29940g
-    1 x CONCA-60[VASO-40[VASO-30]] 450mm 29360g
-    1 x VASO-50[VASO-50[VASO-30[VASO-20]]] 547mm 29540g
-    1 x VASO-40[VASO-40[VASO-30[VASO-30]]] 509mm 20640g
-    1 x CILINDRO-30[VASO-30[VASO-30[VASO-20]]] 509mm 13740g
-    1 x CILINDRO-30[VASO-20[VASO-20[VASO-20]]] 360mm 9540g
-    1 x CILINDRO-30[VASO-20[VASO-20]] 320mm 8360g
-    TOTAL 8 nests 30 pots
-
-    """
-  with_files(() => {
-    expect run_command("{usual} --straw 80") == CommandResult { stdout }
-  })
-}
-
-test "a jar, or any other pot that travels alone, has no straw" with scenarios {
-  stdout = """
-    PALLET LIST
-    2 x ORCIO-35 350mm 6500g
-    2 x VASO-20[VASO-20[VASO-20[VASO-20]]] 417mm 4850g
-    1 x VASO-20 180mm 1100g
-    TOTAL 5 nests 11 pots
-
-    """
-  with_files(() => {
-    write_file("catalogue", with_jars)
-    write_file("order", "model,quantity\nORCIO-35,2\nVASO-20,9\n")
-    expect run_command("{usual} --straw 150") == CommandResult { stdout }
-  })
-}
-
-test "the straw has its weight even if the padding is 0" with scenarios {
-  stdout = """
-    PALLET LIST
-    1 x VASO-30[VASO-30[VASO-30[VASO-30]]] 401mm 13175g
-    1 x VASO-30[VASO-30[VASO-30]] 354mm 9850g
-    TOTAL 2 nests 7 pots
-
-    """
-  with_files(() => {
-    write_file("order", "model,quantity\nVASO-30,7\n")
-    expect run_command("catalogue order --padding 0 --lift 30 --straw 125")
-      == CommandResult { stdout }
-  })
-}
-
-test "a pallet's weight has the straw in its own nests" with scenarios {
-  stdout = """
-    1 x PALLET 960mm 59600g
-    LAYER 0mm
-    200,200 VASO-40[VASO-40[VASO-40[VASO-40]]]
-    610,200 VASO-40[VASO-40[VASO-40[VASO-40]]]
-    LAYER 701mm
-    100,100 VASO-20[VASO-20]
-    PALLET LIST
-    2 x VASO-40[VASO-40[VASO-40[VASO-40]]] 671mm 28600g
-    1 x VASO-20[VASO-20] 259mm 2400g
-    TOTAL 3 nests 10 pots
-
-    2 x PALLET 671mm 57200g
-    LAYER 0mm
-    200,200 VASO-40[VASO-40[VASO-40[VASO-40]]]
-    610,200 VASO-40[VASO-40[VASO-40[VASO-40]]]
-    PALLET LIST
-    2 x VASO-40[VASO-40[VASO-40[VASO-40]]] 671mm 28600g
-    TOTAL 2 nests 8 pots
-
-    1 x PALLET 417mm 11500g
-    LAYER 0mm
-    190,190 ORCIO-35
-    470,298 VASO-20[VASO-20[VASO-20[VASO-20]]]
-    PALLET LIST
-    1 x ORCIO-35 350mm 6500g
-    1 x VASO-20[VASO-20[VASO-20[VASO-20]]] 417mm 5000g
-    TOTAL 2 nests 5 pots
-
-    SHIPMENT 4 pallets 9 nests 31 pots
-
-    """
-  options = "--padding 10 --lift 40 --pallet 820x400x1000 --load 600 --straw 200"
-  with_files(() => {
-    write_file("catalogue", with_jars.replace(",421", ",380"))
-    write_file("order", "model,quantity\nVASO-40,24\nVASO-20,6\nORCIO-35,1\n")
-    expect run_command("catalogue order {options}") == CommandResult { stdout }
-  })
-}
-
-test "the straw never takes a nest over the lifting weight or the load" with scenarios {
-  limit = each(
-    "--lift 2.35",
-    "--lift 2.35 --pallet 1200x800x1800 --load 600",
-    "--lift 30 --pallet 1200x800x1800 --load 2.35",
-  )
-  with_files(() => {
-    write_file("order", "model,quantity\nVASO-20,2\n")
-    command = "catalogue order --padding 10 {limit}"
-    expect run_command("{command} --straw 150").stdout
-      .contains("PALLET LIST\n1 x VASO-20[VASO-20] 259mm 2350g\nTOTAL")
-    expect run_command("{command} --straw 151").stdout
-      .contains("PALLET LIST\n2 x VASO-20 180mm 1100g\nTOTAL")
-  })
-}
-
-test "the straw never takes a pallet over the load" with scenarios {
-  command = "{usual} --pallet 1200x800x1800 --load 9.7"
-  with_files(() => {
-    write_file("order", "model,quantity\nVASO-20,8\n")
-    expect run_command("{command} --straw 150").stdout.starts_with("1 x PALLET 417mm 9700g\n")
-    expect run_command("{command} --straw 151").stdout.starts_with("2 x PALLET 417mm 4853g\n")
-  })
-}
-
 test "the straw is read as it's stated, or else refused" with scenarios {
   with_files(() => {
     write_file("order", "model,quantity\nVASO-20,2\n")
@@ -768,7 +492,7 @@ test "the straw is read as it's stated, or else refused" with scenarios {
       stdout: "PALLET LIST\n1 x VASO-20[VASO-20] 259mm 12200g\nTOTAL 1 nests 2 pots\n",
     }
 
-    for command in ["{usual}", "{usual} --pallet 1200x800x1800 --load 600"] {
+    for command in ["{usual}", "{usual} {euro_pallet}"] {
       for straw in ["10001", "-1"] {
         expect run_command("{command} --straw {straw}")
           == refusal(2, "--straw: must be from 0 to 10,000 g (see --help)")
