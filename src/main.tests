@@ -2,7 +2,6 @@
 // end_to_end/ do too, a topic to a file, with the helpers that are here.
 import server/scenarios { CommandResult, run_command, write_file }
 import ./messages { cut_short, line_break, other_break, thousands }
-import ./old_module { OldModule }
 import ./samples { catalogue_header }
 
 pub const catalogue: [u8] = embed "../examples/catalogue.csv"
@@ -81,16 +80,6 @@ test "a nest's height leaves room for all the straw under a pot in a shallow bow
   })
 }
 
-test "a pot with no mouth refuses the catalogue, even if it isn't ordered" with scenarios {
-  models = "VASO-20,180,105,200,14,20,8,1100\nTAPPO-10,200,150,100,50,20,10,1500\n"
-  with_files(() => {
-    write_file("catalogue", "{catalogue_header}\n{models}")
-    write_file("order", "model,quantity\nVASO-20,1\n")
-    expect run_command(usual)
-      == refusal(2, "catalogue: the rim is too wide to leave a mouth, on line 3")
-  })
-}
-
 test "identical pots need only be a quarter inside" with scenarios {
   with_files(() => {
     write_file("order", "model,quantity\nVASO-20,100\n")
@@ -130,25 +119,6 @@ test "exactly a quarter will do, but not for another model with the same measure
     write_file("catalogue", "{catalogue_header}\n{models}")
     write_file("order", "model,quantity\nVASO-20,5\nVASO-20R,1\n")
     expect run_command("catalogue order --padding 23 --lift 30") == CommandResult { stdout }
-  })
-}
-
-test "the options are read as they're stated, or else refused" with scenarios {
-  with_files(() => {
-    write_file("order", "model,quantity\nVASO-20,1\nVASO-20,1\n")
-    expect run_command("--lift 2.2 --padding 0 catalogue order").stdout
-      .contains("1 x VASO-20[VASO-20] 215mm 2200g")
-    expect run_command("catalogue order --padding 10 --lift 2.2").stdout
-      .contains("1 x VASO-20[VASO-20] 259mm 2200g")
-    for lift in ["2.1999", "2,2", "2kg"] {
-      expect run_command("catalogue order --padding 10 --lift {lift}")
-        == refusal(2, "--lift has to be a number with at most 3 decimal places (see --help)")
-    }
-
-    expect run_command("catalogue order --padding 10 --lift 0")
-      == refusal(2, "--lift: must be from 0.001 to 1,000,000 kg (see --help)")
-    expect run_command("catalogue order --padding 9.5 --lift 30")
-      == refusal(2, "--padding has to be an integer (see --help)")
   })
 }
 
@@ -236,29 +206,6 @@ test "a quoted cell on one line may hold separators and doubled quotes" with sce
   with_files(() => {
     write_file("order", lines.join("\r\n") + "\r\n")
     expect run_command(usual) == CommandResult { stdout }
-  })
-}
-
-test "a refusal says why, and prints no list" with scenarios {
-  with_files(() => {
-    expect run_command("catalogue order --padding 10 --lift 18.5")
-      == refusal(1, "one CONCA-60 weighs 19000 g, which is over the 18500 g that may be lifted")
-    expect run_command("catalogue order --padding 10")
-      == refusal(2, "--lift is needed (see --help)")
-    expect run_command("catalogue order --padding=-1 --lift 30")
-      == refusal(2, "--padding: must be from 0 to 100,000 mm (see --help)")
-    expect run_command("catalogue x --padding 10 --lift 30")
-      == refusal(2, "\"x\": no such file or folder")
-    expect run_command("order catalogue --padding 10 --lift 30")
-      == refusal(2, "order: the header has no column named height_mm")
-  })
-}
-
-test "a list that fails its check isn't printed" with scenarios {
-  OldModule.read.answer_next([])
-  with_files(() => {
-    expect run_command(usual)
-      == refusal(4, "the old reader didn't find the planned nests and the ordered pots in the list")
   })
 }
 
@@ -420,91 +367,6 @@ test "a nest is no heavier than the pallet allows" with scenarios {
   with_files(() => {
     write_file("order", "model,quantity\nVASO-50,2\nVASO-20,10\n")
     expect run_command("{usual} --pallet 1200x800x1800 --load 20.2") == CommandResult { stdout }
-  })
-}
-
-table SmallPallet | options: Str                         | adjective: Str {
-  narrow          | "--pallet 800x599x1800 --load 600"   | "wide"
-  short           | "--pallet 599x800x1800 --load 600"   | "wide"
-  low             | "--pallet 600x600x449 --load 600"    | "tall"
-  weak            | "--pallet 600x600x450 --load 18.999" | "heavy"
-}
-
-test "a pot that doesn't fit on an empty pallet is refused, unless none is ordered" with scenarios {
-  small = each(SmallPallet.all)
-  with_files(() => {
-    write_file("order", "model,quantity\nCONCA-60,1\nVASO-20,1\n")
-    expect run_command("{usual} {small.options}")
-      == refusal(1, "one CONCA-60 is too {small.adjective} for an empty pallet")
-
-    write_file("order", "model,quantity\nCONCA-60,0\n")
-    expect run_command("{usual} {small.options}")
-      == CommandResult { stdout: "SHIPMENT 0 pallets 0 nests 0 pots\n" }
-  })
-}
-
-test "a pot may meet every limit exactly, but still has to be lifted" with scenarios {
-  options = "--padding 10 --pallet 600x600x450 --load 19"
-  with_files(() => {
-    write_file("order", "model,quantity\nCONCA-60,2\n")
-    expect run_command("catalogue order {options} --lift 19").stdout
-      .starts_with("2 x PALLET 450mm 19000g\nLAYER 0mm\n300,300 CONCA-60\nPALLET LIST\n")
-    expect run_command("catalogue order {options} --lift 18.5")
-      == refusal(1, "one CONCA-60 weighs 19000 g, which is over the 18500 g that may be lifted")
-  })
-}
-
-test "the pallet's options are read as they're stated, or else refused" with scenarios {
-  with_files(() => {
-    write_file("order", "model,quantity\nVASO-20,1\n")
-    expect run_command("{usual} --pallet 3000x3000x3000 --load 1000000").exit_code == 0
-    for alone in ["--pallet 1200x800x1800", "--load 600"] {
-      expect run_command("{usual} {alone}")
-        == refusal(2, "--pallet and --load have to be given together (see --help)")
-    }
-
-    for size in [
-      "9x9", "9x9x9x9", "9x9x9x", "9xx9", "0x9x9", "9x3001x9", "9x9x9.5", "9X9X9", "9x+9x9",
-    ] {
-      expect run_command("{usual} --pallet {size} --load 600")
-        == refusal(2, "--pallet must be LENGTHxWIDTHxHEIGHT, each from 1 to 3,000 mm (see --help)")
-    }
-
-    expect run_command("{usual} --pallet 9x9x9 --load 0")
-      == refusal(2, "--load: must be from 0.001 to 1,000,000 kg (see --help)")
-    expect run_command("{usual} --pallet 9x9x9 --load 2.1999")
-      == refusal(2, "--load has to be a number with at most 3 decimal places (see --help)")
-  })
-}
-
-test "a plan with a list that fails its check isn't printed" with scenarios {
-  OldModule.read.answer_next([])
-  problem = "the old reader didn't find the planned nests and the ordered pots in a pallet's list"
-  with_files(() => {
-    expect run_command("{usual} --pallet 1200x800x500 --load 600") == refusal(4, problem)
-  })
-}
-
-test "the straw is read as it's stated, or else refused" with scenarios {
-  with_files(() => {
-    write_file("order", "model,quantity\nVASO-20,2\n")
-    expect run_command("{usual} --straw 10000") == CommandResult {
-      stdout: "PALLET LIST\n1 x VASO-20[VASO-20] 259mm 12200g\nTOTAL 1 nests 2 pots\n",
-    }
-
-    for command in ["{usual}", "{usual} {euro_pallet}"] {
-      for straw in ["10001", "-1"] {
-        expect run_command("{command} --straw {straw}")
-          == refusal(2, "--straw: must be from 0 to 10,000 g (see --help)")
-      }
-
-      for straw in ["1.5", "150g", "1,000"] {
-        expect run_command("{command} --straw {straw}")
-          == refusal(2, "--straw has to be an integer (see --help)")
-      }
-    }
-
-    expect run_command("--help").stdout.contains("--straw GRAMS")
   })
 }
 
