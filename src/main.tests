@@ -1,7 +1,6 @@
 // These tests run the real main, and the real Python, on a simulated machine. The tests in
 // end_to_end/ do too, a topic to a file, with the helpers that are here.
 import server/scenarios { CommandResult, run_command, write_file }
-import ./messages { cut_short, line_break, other_break, thousands }
 import ./samples { catalogue_header }
 
 pub const catalogue: [u8] = embed "../examples/catalogue.csv"
@@ -120,117 +119,6 @@ test "exactly a quarter will do, but not for another model with the same measure
     write_file("order", "model,quantity\nVASO-20,5\nVASO-20R,1\n")
     expect run_command("catalogue order --padding 23 --lift 30") == CommandResult { stdout }
   })
-}
-
-test "a column that isn't used may be in Latin-1" with scenarios {
-  with_files(() => {
-    write_file("order", concat(["model;quantity;citt", [0xe0], "\nVASO-20;1;Forl", [0xec], "\n"]))
-    expect run_command(usual).stdout.contains("\n1 x VASO-20 180mm 1100g\n")
-  })
-}
-
-test "ditto marks in an order don't swallow its lines" with scenarios {
-  with_files(() => {
-    write_file(
-      "order",
-      """
-        model,quantity,note
-        VASO-50,1,for the terrace
-        VASO-30,1,"
-        VASO-40,2,"
-        VASO-20,1,
-
-        """,
-    )
-    expect run_command(usual) == refusal(2, "order: {line_break}, on line 3")
-  })
-}
-
-test "ditto marks in a catalogue don't give a pot another's measures" with scenarios {
-  with_files(() => {
-    write_file(
-      "catalogue",
-      """
-        model,finish,height_mm,base_mm,top_mm,rim_width_mm,rim_height_mm,wall_mm,weight_g
-        CONCA-60,natural,450,340,600,40,45,20,19000
-        VASO-50,",430,280,500,30,40,16,12500
-        VASO-20,",180,105,200,14,20,8,1100
-
-        """,
-    )
-    write_file("order", "model,quantity\nVASO-50,4\n")
-    expect run_command(usual) == refusal(2, "catalogue: {line_break}, on line 3")
-  })
-}
-
-test "an order with other line endings isn't taken for an empty one" with scenarios {
-  ending = each("\u{2028}", "\u{85}", "\u{2029}", "\u{b}", "\u{c}")
-  with_files(() => {
-    write_file("order", "model,quantity,note{ending}VASO-20,2,a{ending}")
-    expect run_command(usual) == refusal(2, "order: {other_break}, on line 1")
-  })
-}
-
-test "a catalogue is refused for another line break too, before any other mistake" with scenarios {
-  ending = each("\u{2028}", "\u{85}", "\u{2029}", "\u{b}", "\u{c}")
-  with_files(() => {
-    // The byte before it is a Latin-1 letter, which would begin a longer character in UTF-8.
-    write_file("catalogue", concat([catalogue_header, "\nVASO-20,180\n", [0xe2], ending, "\n"]))
-    expect run_command(usual) == refusal(2, "catalogue: {other_break}, on line 3")
-  })
-}
-
-test "the byte 0x85 isn't a line break in a UTF-8 Å, or as a Windows-1252 ellipsis" with scenarios {
-  stdout = "PALLET LIST\n1 x VASO-20[VASO-20] 259mm 2200g\nTOTAL 1 nests 2 pots\n"
-  with_files(() => {
-    write_file("order", concat(["model,quantity,note\nVASO-20,1,Åre\nVASO-20,1,red", [0x85], "\n"]))
-    expect run_command(usual) == CommandResult { stdout }
-  })
-}
-
-test "a quoted cell on one line may hold separators and doubled quotes" with scenarios {
-  lines: List<Text> = [
-    "model,quantity,note",
-    `VASO-50,1,"terrace, north side"`,
-    `VASO-30,1,"the 12"" one"`,
-    `VASO-40,2,""""`,
-    "VASO-20,1,",
-  ]
-  stdout = """
-    PALLET LIST
-    1 x VASO-50[VASO-40[VASO-40[VASO-30]]] 528mm 29700g
-    1 x VASO-20 180mm 1100g
-    TOTAL 2 nests 5 pots
-
-    """
-  with_files(() => {
-    write_file("order", lines.join("\r\n") + "\r\n")
-    expect run_command(usual) == CommandResult { stdout }
-  })
-}
-
-fn damaged(original: [u8], position: u16, new_byte: u8?) -> Text {
-  var bytes = copy original
-  index = Int(position) % bytes.size
-  if new_byte is some(byte) { bytes[index] = byte } else { bytes.truncate(index) }
-  bytes.utf8_lossy()
-}
-
-test "damaged input is refused, or else gives a list that passes its check" (
-  position: u16,
-  new_byte: u8?,
-  in_order: Bool,
-) {
-  catalogue_text = if in_order {
-    catalogue.utf8_lossy()
-  } else {
-    damaged(catalogue, position, new_byte)
-  }
-
-  order_text = if in_order { damaged(order, position, new_byte) } else { order.utf8_lossy() }
-  wanted = orders.read_order(order_text, orders.read_catalogue(catalogue_text)) catch _ { return }
-  batches = packing.pack(wanted, Rules { padding: 10, lifting_grams: 30_000 }) catch _ { return }
-  expect lists.checked_list(wanted, batches).ends_with(" pots\n")
 }
 
 test "the plan in README.md" with scenarios {
@@ -367,102 +255,5 @@ test "a nest is no heavier than the pallet allows" with scenarios {
   with_files(() => {
     write_file("order", "model,quantity\nVASO-50,2\nVASO-20,10\n")
     expect run_command("{usual} --pallet 1200x800x1800 --load 20.2") == CommandResult { stdout }
-  })
-}
-
-test "a catalogue that has lost its last three bytes is warned of" with scenarios {
-  stdout = "PALLET LIST\n1 x CONCA-60[CILINDRO-30] 450mm 19060g\nTOTAL 1 nests 2 pots\n"
-  with_files(() => {
-    write_file("catalogue", catalogue[..catalogue.size - 3])
-    write_file("order", "model,quantity\nCILINDRO-30,1\nCONCA-60,1\n")
-    expect run_command("catalogue order --padding 10 --lift 20")
-      == CommandResult { stdout, stderr: warning("catalogue", cut_short) }
-  })
-}
-
-test "wherever a file is cut within a line, it's refused, or read as it stands with a warning"
-    with scenarios {
-  (file, whole) = each(
-    (
-      "catalogue",
-      "{catalogue_header}\nVASO-30,260,160,300,20,28,11,3200\nVASO-20,180,105,200,14,20,8,1100\n",
-    ),
-    ("order", "model,quantity,note\nVASO-30,2,red\n  \nVASO-20,1,\n"),
-    ("order", "model;quantity\nVASO-30;2\nVASO-20;12\n"),
-  )
-  ending = each("\n", "\r\n")
-  command = each("{usual}", "{usual} {euro_pallet}")
-  text = whole.replace("\n", ending)
-  with_files(() => {
-    write_file("order", "model,quantity\nVASO-30,2\n")
-    for size in 1..text.size {
-      kept = text[..size]
-      if kept.ends_with("\n") { continue }
-
-      write_file(file, kept + ending)
-      ended = run_command(command)
-      write_file(file, kept)
-      expect run_command(command)
-        == if ended.exit_code == 0 {
-          CommandResult { stdout: ended.stdout, stderr: warning(file, cut_short) }
-        } else {
-          ended
-        }
-    }
-  })
-}
-
-test "each file has its own warning, but a refusal has none" with scenarios {
-  with_files(() => {
-    write_file("catalogue", catalogue.trim())
-    write_file("order", "model,quantity\nCONCA-60,1")
-    expect run_command(usual).stderr
-      == warning("catalogue", cut_short) + warning("order", cut_short)
-    expect run_command("catalogue order --padding 10 --lift 18.5")
-      == refusal(1, "one CONCA-60 weighs 19000 g, which is over the 18500 g that may be lifted")
-  })
-}
-
-test "a thousands comma in a quantity is warned of" with scenarios {
-  stdout = "PALLET LIST\n1 x VASO-20 180mm 1100g\nTOTAL 1 nests 1 pots\n"
-  with_files(() => {
-    write_file("order", "model,quantity,note\nVASO-20,1,000\n")
-    expect run_command(usual) == CommandResult { stdout, stderr: warning("order", thousands(2)) }
-  })
-}
-
-test "a thousands comma in a weight is warned of" with scenarios {
-  stdout = "PALLET LIST\n1 x VASO-50[VASO-50[VASO-50[VASO-50]]] 781mm 48g\nTOTAL 1 nests 4 pots\n"
-  with_files(() => {
-    write_file("catalogue", "{catalogue_header},note\nVASO-50,430,280,500,30,40,16,12,500\n")
-    write_file("order", "model,quantity\nVASO-50,4\n")
-    expect run_command(usual)
-      == CommandResult { stdout, stderr: warning("catalogue", thousands(2)) }
-  })
-}
-
-type Typed = Int where 1 <= it <= 1_000_000_000
-
-// A person types each number with its commas, and leaves off the empty cells that they push out.
-test "every line where a number was typed with thousands commas is warned of, and no other" (
-  numbers: List<Typed>,
-  are_weights: Bool,
-  is_plan: Bool,
-) with scenarios {
-  file = if are_weights { "catalogue" } else { "order" }
-  heading = if are_weights { catalogue_header } else { "model,quantity" }
-  var text = "{heading},note,colour,price\n", stderr = ""
-  for at, number in numbers {
-    typed = number.with_commas()
-    start = if are_weights { "P{at},180,105,200,14,20,8" } else { "VASO-20" }
-    text.add("{start},{typed}{",".repeat(3 - typed.count(","))}\n")
-    if number >= 1000 { stderr.add(warning(file, thousands(at + 2))) }
-  }
-
-  with_files(() => {
-    write_file("order", "model,quantity\n")
-    write_file(file, text)
-    ran = run_command(if is_plan { "{usual} {euro_pallet}" } else { "{usual}" })
-    expect ran.exit_code == 0 and ran.stderr == stderr
   })
 }
