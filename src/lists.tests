@@ -1,23 +1,20 @@
 import ./nests { Rules }
 import ./old_module { Item }
 import ./pots { Pot }
-import ./samples { Detail, Sketch, pot }
+import ./samples { Detail, Sketch, order_of, planter, pot, sketched_order }
 
 const usual = Rules { padding: 10, lifting_grams: 25_000 }
 
-fn planter() -> Pot {
-  pot("PLANTER", height: 300, base: 200, top: 370, grams: 5000)
-}
+fn heavy_planter() -> Pot { Pot { ..planter(), grams: 5000 } }
 
 fn cup() -> Pot {
   pot("cup_1.5/b-2", height: 100, base: 60, top: 100, grams: 400)
 }
 
-fn order_of(lines: [(Pot, Size)]) -> Quantities { Map.of_pairs(copy lines) }
 fn list_for(order: Quantities) -> Text { checked_list(order, packing.pack(order, usual)) }
 
 test "a list has each nest's pots, height and weight" {
-  expect list_for(order_of([(planter(), 10), (cup(), 1)])) == """
+  expect list_for(order_of([(heavy_planter(), 10), (cup(), 1)])) == """
     PALLET LIST
     2 x PLANTER[PLANTER[PLANTER[PLANTER]]] 540mm 20000g
     1 x PLANTER[PLANTER[cup_1.5/b-2]] 380mm 10400g
@@ -29,14 +26,15 @@ test "a list has each nest's pots, height and weight" {
 expect list_for(order_of([])) == "PALLET LIST\nTOTAL 0 nests 0 pots\n"
 
 test "the totals may be too large for 64 bits" {
-  order = order_of(List.filled_by(1024, at => (Pot { ..planter(), model: "P{at}" }, Size(1 << 56))))
+  order =
+    order_of(List.filled_by(1024, at => (Pot { ..heavy_planter(), model: "P{at}" }, Size(1 << 56))))
   expect list_for(order).ends_with("TOTAL 18446744073709551616 nests 73786976294838206464 pots\n")
 }
 
 test "for one model, it writes exactly what the old writer does" {
   quantity = each(0..10)
   item = Item { model: "PLANTER", quantity, height_mm: 300, rise_mm: 80, grams: 5000 }
-  expect list_for(order_of([(planter(), quantity)])) == OldModule.write([item], 25_000)
+  expect list_for(order_of([(heavy_planter(), quantity)])) == OldModule.write([item], 25_000)
 }
 
 test "the old reader's depth is the same as ours" {
@@ -48,9 +46,7 @@ test "the old reader's depth is the same as ours" {
 }
 
 test "every list passes the old reader" (lines: List<(Sketch, Detail)>) {
-  var order = Quantities()
-  for at, (sketch, quantity) in lines { order[sketch.pot("P{at}")] = quantity }
-  expect list_for(order).ends_with(" {lines.sum(line => line.1)} pots\n")
+  expect list_for(sketched_order(lines)).ends_with(" {lines.sum(line => line.1)} pots\n")
 }
 
 test "any model that we accept is one that the old reader does" (model: pots.Model) {
@@ -58,11 +54,11 @@ test "any model that we accept is one that the old reader does" (model: pots.Mod
 }
 
 test "a packing with a pot too few, too many or of the wrong model is stopped" {
-  batches = packing.pack(order_of([(planter(), 2)]), usual)
+  batches = packing.pack(order_of([(heavy_planter(), 2)]), usual)
   wrong = each(
-    order_of([(planter(), 3)]),
-    order_of([(planter(), 1)]),
-    order_of([(planter(), 1), (cup(), 1)]),
+    order_of([(heavy_planter(), 3)]),
+    order_of([(heavy_planter(), 1)]),
+    order_of([(heavy_planter(), 1), (cup(), 1)]),
   )
   expect checked_list(wrong, batches) fails CheckFailure.misread
 }
@@ -72,7 +68,7 @@ test "a list that's read with another weight, or inside out, is stopped" {
   found =
     each(right, Entry { ..right, grams: 5000 }, Entry { ..right, models: right.models.reversed() })
   OldModule.read.answer_next([found])
-  order = order_of([(planter(), 1), (cup(), 1)])
+  order = order_of([(heavy_planter(), 1), (cup(), 1)])
   if found == right {
     expect list_for(order) succeeds
   } else {
@@ -84,7 +80,7 @@ test "a list that's read as other nests is stopped, even with the right pots" {
   apart = Entry { copies: 2, models: ["PLANTER"], height_mm: 300, grams: 5000 }
   too_low = Entry { copies: 1, models: ["PLANTER", "PLANTER"], height_mm: 379, grams: 10_000 }
   OldModule.read.answer_next([each(apart, too_low)])
-  expect list_for(order_of([(planter(), 2)])) fails CheckFailure.misread
+  expect list_for(order_of([(heavy_planter(), 2)])) fails CheckFailure.misread
 }
 
 type RefusingReader {}
@@ -95,5 +91,5 @@ RefusingReader is OldModule {
 }
 
 test "a list that the old reader refuses is stopped" with OldModule = RefusingReader {} {
-  expect list_for(order_of([(planter(), 2)])) fails CheckFailure.refused(2, "no")
+  expect list_for(order_of([(heavy_planter(), 2)])) fails CheckFailure.refused(2, "no")
 }

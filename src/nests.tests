@@ -1,8 +1,6 @@
-import ./samples { Detail, Sketch, pot }
+import ./samples { Detail, Sketch, planter, pot }
 
 const usual = Rules { padding: 10, lifting_grams: 25_000 }
-
-fn planter() -> Pot { pot("PLANTER", height: 300, base: 200, top: 370) }
 
 fn nest_of(outside_in: [Pot]) -> Nest { Nest.of(outside_in, usual) else panic("they should fit") }
 

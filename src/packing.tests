@@ -1,5 +1,5 @@
 import ./old_module { Item, OldModule }
-import ./samples { Detail, Sketch, pot }
+import ./samples { Detail, Sketch, order_of, pot, sketched_order }
 
 const usual = Rules { padding: 10, lifting_grams: 25_000 }
 
@@ -11,7 +11,7 @@ fn medium() -> Pot { pot("MEDIUM", height: 300, base: 200, top: 370, grams: 5000
 fn small() -> Pot { pot("SMALL", height: 160, base: 100, top: 220, grams: 1500) }
 
 fn plan(order: [(Pot, Size)], rules: Rules = usual) -> List<Text> {
-  pack(Map.of_pairs(copy order), rules).map(batch => {
+  pack(order_of(order), rules).map(batch => {
     "{batch.copies} x {batch.nest.pots.map(each => "{each.model}").join(" ")}"
   })
 }
@@ -63,14 +63,8 @@ test "a pot that's too heavy by itself is refused, unless none is ordered" {
   expect plan([(Pot { ..small(), grams: 25_000 }, 2)]) == ["2 x SMALL"]
 }
 
-fn order_of(lines: [(Sketch, Detail)]) -> Quantities {
-  var order = Quantities()
-  for at, (sketch, quantity) in lines { order[sketch.pot("P{at}")] = quantity }
-  order
-}
-
 test "the order of the lines doesn't matter" (lines: List<(Sketch, Detail)>) {
-  order = order_of(lines)
+  order = sketched_order(lines)
   backward = Map.of(order.entry_list().reversed(), entry => (entry.key, entry.value))
   expect pack(order, usual) == pack(backward, usual)
 }
@@ -79,7 +73,7 @@ test "jars travel singly, in their place by width, and change no other nest" (
   lines: List<(Sketch, Detail)>,
   jars: List<(Sketch, Detail, Bool)>,
 ) {
-  var order = order_of(lines), singles = List<(Int, List<Pot>)>()
+  var order = sketched_order(lines), singles = List<(Int, List<Pot>)>()
   without_jars = pack(order, usual)
   for at, (sketch, quantity, is_bellied) in jars {
     jar = if is_bellied { sketch.bellied("J{at}") } else { sketch.jar("J{at}") }
@@ -134,7 +128,7 @@ test "batches are what packing one nest at a time would give" (
   headroom: Detail?,
   straw: Detail,
 ) {
-  order = order_of(lines.first_items(6))
+  order = sketched_order(lines.first_items(6))
   tallest = order.keys().map(each => each.height).max() else 1
   max_height = headroom.map(spare => pots.Length(tallest + 20 * spare))
   rules = Rules {
@@ -150,7 +144,7 @@ test "batches are what packing one nest at a time would give" (
 
 // The old writer is only told to nest a model where our own rules would, a quarter inside included.
 test "it never takes more nests or more floor than the old writer" (lines: List<(Sketch, Detail)>) {
-  order = order_of(lines)
+  order = sketched_order(lines)
   items = order.map((each, quantity) => {
     pair = Nest.of([each, each], usual)
     rise_mm = pair.map(nest => nest.height() - each.height)

@@ -3,7 +3,7 @@ import ./lists { CheckFailure }
 import ./nests { Rules }
 import ./old_module { Item }
 import ./pots { Pot }
-import ./samples { pot }
+import ./samples { order_of, pot }
 
 const usual = Limits {
   deck: Deck { length: 1200, width: 800 },
@@ -17,7 +17,7 @@ fn tube(model: pots.Model, top: pots.Length) -> Pot { pot(model, height: 300, ba
 
 fn plan_for(lines: [(Pot, Size)], limits: Limits = usual) -> Text {
   rules = Rules { padding: 10, lifting_grams: 25_000, max_height: limits.height }
-  batches = packing.pack(Map.of_pairs(copy lines), rules)
+  batches = packing.pack(order_of(lines), rules)
   Plan(batches, limits).checked_text()
 }
 

@@ -1,7 +1,4 @@
-import ./samples { Detail, Sketch, pot }
-
-// Inside, this is 180 mm wide at level 0, and gains 1 mm for every 2 up to its 330 mm mouth.
-fn planter() -> Pot { pot("PLANTER", height: 300, base: 200, top: 370) }
+import ./samples { Detail, Sketch, planter, pot }
 
 test "the padding has to fit under the base" {
   small = pot("SMALL", height: 100, base: 60, top: 100)

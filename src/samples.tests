@@ -1,4 +1,5 @@
 // Pots, orders and files for the other tests to use.
+import ./packing { Quantities }
 import ./pots { Grams, Length, Model, Pot }
 
 // The header of a catalogue that has no bellies, without its line ending.
@@ -9,6 +10,11 @@ pub const catalogue_header =
 pub fn pot(model: Model, height: Length, base: Length, top: Length, grams: Grams = 1000) -> Pot {
   Pot { model, height, base, top, rim_width: 20, rim_height: 20, wall: 10, grams }
 }
+
+// Inside, this is 180 mm wide at level 0, and gains 1 mm for every 2 up to its 330 mm mouth.
+pub fn planter() -> Pot { pot("PLANTER", height: 300, base: 200, top: 370) }
+
+pub fn order_of(lines: [(Pot, Size)]) -> Quantities { Map.of_pairs(copy lines) }
 
 // Any sketch makes a valid pot, of a size at which generated pots often fit in each other.
 pub data Sketch {
@@ -49,4 +55,11 @@ pub fn Sketch.jar(self, model: Model) -> Pot {
 pub fn Sketch.bellied(self, model: Model) -> Pot {
   open = @pot(model)
   Pot { ..open, belly: :stated(open.top + 1 + 10 * @floor) }
+}
+
+// An order for a quantity of each sketch's pot. The models are P0, P1 and so on.
+pub fn sketched_order(lines: [(Sketch, Detail)]) -> Quantities {
+  var order = Quantities()
+  for at, (sketch, quantity) in lines { order[sketch.pot("P{at}")] = quantity }
+  order
 }
