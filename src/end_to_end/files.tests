@@ -1,8 +1,8 @@
 // Files in other layouts and encodings, and files that are damaged.
 import server/scenarios { CommandResult, run_command, write_file }
 import ../lists
-import ../main { catalogue, order, refusal, usual, with_files }
-import ../messages { line_break, other_break }
+import ../main { catalogue, order, refusal, usual, warning, with_files }
+import ../messages { cut_short, line_break, other_break }
 import ../nests { Rules }
 import ../orders { read_catalogue, read_order }
 import ../packing
@@ -13,6 +13,28 @@ fn damaged(original: [u8], position: u16, new_byte: u8?) -> Text {
   index = Int(position) % bytes.size
   if new_byte is some(byte) { bytes[index] = byte } else { bytes.truncate(index) }
   bytes.utf8_lossy()
+}
+
+test "an order may come from a spreadsheet, and its lines for one model add up" with scenarios {
+  lines: List<Text> = [
+    "\u{feff}Quantity;Note;MODEL",
+    `2;"red; glazed";VASO-30`,
+    ";;",
+    "1;;VASO-40",
+    "0;;CONCA-60",
+    "3;terrace;VASO-30",
+  ]
+  stdout = """
+    PALLET LIST
+    1 x VASO-40[VASO-30[VASO-30[VASO-30]]] 492mm 16600g
+    1 x VASO-30[VASO-30] 350mm 6400g
+    TOTAL 2 nests 6 pots
+
+    """
+  with_files(() => {
+    write_file("order", lines.join("\r\n") + "\r\n")
+    expect run_command(usual) == CommandResult { stdout }
+  })
 }
 
 test "a quoted cell on one line may hold separators and doubled quotes" with scenarios {
@@ -47,6 +69,19 @@ test "the byte 0x85 isn't a line break in a UTF-8 Å, or as a Windows-1252 ellip
   stdout = "PALLET LIST\n1 x VASO-20[VASO-20] 259mm 2200g\nTOTAL 1 nests 2 pots\n"
   with_files(() => {
     write_file("order", concat(["model,quantity,note\nVASO-20,1,Åre\nVASO-20,1,red", [0x85], "\n"]))
+    expect run_command(usual) == CommandResult { stdout }
+  })
+}
+
+test "the lone byte 0x85 is text even in a header, so lines that end in it are read as one"
+    with scenarios {
+  stdout = "PALLET LIST\nTOTAL 0 nests 0 pots\n"
+  latin_1 = concat(["model,quantity,note", [0x85], "VASO-20,2,a", [0x85]])
+  with_files(() => {
+    write_file("order", latin_1)
+    expect run_command(usual) == CommandResult { stdout, stderr: warning("order", cut_short) }
+
+    write_file("order", concat([latin_1, "\n"]))
     expect run_command(usual) == CommandResult { stdout }
   })
 }

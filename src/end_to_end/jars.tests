@@ -167,3 +167,12 @@ test "an ordered pot's bad belly refuses a list or a plan, before any pot that's
     }
   })
 }
+
+test "two columns of bellies refuse the catalogue, even if both are empty" with scenarios {
+  models = "VASO-20,180,105,200,14,20,8,1100,,\n"
+  with_files(() => {
+    write_file("catalogue", "{catalogue_header},belly_mm,Belly_MM\n{models}")
+    write_file("order", "model,quantity\nVASO-20,1\n")
+    expect run_command(usual) == refusal(2, "catalogue: the header has two columns named belly_mm")
+  })
+}

@@ -1,6 +1,7 @@
 // How nests are loaded onto pallets.
 import server/scenarios { CommandResult, run_command, write_file }
-import ../main { usual, with_files }
+import ../main { euro_pallet, usual, with_files }
+import ../samples { catalogue_header }
 
 test "identical pallets in a row share a block" with scenarios {
   stdout = """
@@ -102,5 +103,35 @@ test "a nest is no heavier than the pallet allows" with scenarios {
   with_files(() => {
     write_file("order", "model,quantity\nVASO-50,2\nVASO-20,10\n")
     expect run_command("{usual} --pallet 1200x800x1800 --load 20.2") == CommandResult { stdout }
+  })
+}
+
+test "a nest takes the room of its widest rim, even if that's the inner pot's" with scenarios {
+  models = "TUBO-30,300,280,300,20,20,10,5000\nCONO-34,300,100,339,20,20,10,3000\n"
+  stdout = """
+    1 x PALLET 409mm 13000g
+    LAYER 0mm
+    170,170 TUBO-30[CONO-34]
+    150,500 TUBO-30
+    PALLET LIST
+    1 x TUBO-30[CONO-34] 409mm 8000g
+    1 x TUBO-30 300mm 5000g
+    TOTAL 2 nests 3 pots
+
+    SHIPMENT 1 pallets 2 nests 3 pots
+
+    """
+  with_files(() => {
+    write_file("catalogue", "{catalogue_header}\n{models}")
+    write_file("order", "model,quantity\nTUBO-30,2\nCONO-34,1\n")
+    expect run_command("{usual} {euro_pallet}") == CommandResult { stdout }
+  })
+}
+
+test "an order for no pots takes no pallets, whatever the limits" with scenarios {
+  with_files(() => {
+    write_file("order", "model,quantity\nCONCA-60,0\n")
+    expect run_command("catalogue order --padding 10 --lift 1 --pallet 100x100x100 --load 1")
+      == CommandResult { stdout: "SHIPMENT 0 pallets 0 nests 0 pots\n" }
   })
 }

@@ -1,4 +1,4 @@
-// Pots that can't be shipped, and lists that fail their check.
+// Orders and catalogues that are refused, and lists that fail their check.
 import server/scenarios { CommandResult, run_command, write_file }
 import ../main { refusal, usual, with_files }
 import ../old_module { OldModule }
@@ -23,6 +23,21 @@ test "a refusal says why, and prints no list" with scenarios {
       == refusal(2, "\"x\": no such file or folder")
     expect run_command("order catalogue --padding 10 --lift 30")
       == refusal(2, "order: the header has no column named height_mm")
+  })
+}
+
+test "a pot that's a gram too heavy refuses the whole order" with scenarios {
+  with_files(() => {
+    write_file("order", "model,quantity\nVASO-20,4\nCONCA-60,1\n")
+    expect run_command("catalogue order --padding 10 --lift 18.999")
+      == refusal(1, "one CONCA-60 weighs 19000 g, which is over the 18999 g that may be lifted")
+  })
+}
+
+test "a model's code has to match the catalogue's, case included" with scenarios {
+  with_files(() => {
+    write_file("order", "model,quantity\nVASO-20,1\nvaso-30,2\n")
+    expect run_command(usual) == refusal(2, "order: vaso-30 isn't in the catalogue, on line 3")
   })
 }
 

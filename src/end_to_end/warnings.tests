@@ -77,6 +77,28 @@ test "a thousands comma in a weight is warned of" with scenarios {
   })
 }
 
+test "a good weight just before a belly of three digits is warned of too" with scenarios {
+  stdout = """
+    1 x PALLET 200mm 2700g
+    LAYER 0mm
+    131,131 ORCIOLO
+    131,403 ORCIOLO
+    188,669 ORCIOLO
+    PALLET LIST
+    3 x ORCIOLO 200mm 900g
+    TOTAL 3 nests 3 pots
+
+    SHIPMENT 1 pallets 3 nests 3 pots
+
+    """
+  with_files(() => {
+    write_file("catalogue", "{catalogue_header},belly_mm\nORCIOLO,200,150,140,15,15,8,900,261\n")
+    write_file("order", "model,quantity\nORCIOLO,3\n")
+    expect run_command("{usual} {euro_pallet}")
+      == CommandResult { stdout, stderr: warning("catalogue", thousands(2)) }
+  })
+}
+
 // A person types each number with its commas, and leaves off the empty cells that they push out.
 test "every line where a number was typed with thousands commas is warned of, and no other" (
   numbers: List<Typed>,
