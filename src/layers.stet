@@ -1,12 +1,13 @@
 // Finds room in one layer of a pallet, where a nest is a circle seen from above.
 import ./pots { Padding }
 
-pub type Measure = Int where 1 <= it <= 3000
-pub type Radius = Int where 1 <= it <= 1500
+// A distance along, across or above a pallet's deck. The limit is that of --pallet.
+pub type PalletMm = Int where 1 <= it <= 3000
+pub type Radius = Int where 1 <= it <= 1500  // half of the widest deck
 
 // x is along the deck's length, and y is across its width.
-pub data Deck { length: Measure, width: Measure }
-pub data Circle { x: Measure, y: Measure, radius: Radius }
+pub data Deck { length: PalletMm, width: PalletMm }
+pub data Circle { x: PalletMm, y: PalletMm, radius: Radius }
 
 pub type Layer {
   pub readonly deck: Deck,
@@ -72,8 +73,8 @@ pub fn Layer.first_room(self, radius: Radius, from_x: Int = 0) -> Circle? {
 fn Layer.search_strip(
   self,
   circles: [Circle],
-  first_x: Measure,
-  last_x: Measure,
+  first_x: PalletMm,
+  last_x: PalletMm,
   radius: Radius,
 ) -> Circle? {
   proved require first_x <= last_x and is_in_order_of_y(circles)
@@ -137,8 +138,8 @@ fn Layer.search_strip(
 // from those before it.
 fn first_gap(
   circles: [Circle],
-  first_x: Measure,
-  last_x: Measure,
+  first_x: PalletMm,
+  last_x: PalletMm,
   radius: Radius,
   padding: Padding,
 ) -> Int {

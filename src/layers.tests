@@ -1,5 +1,5 @@
 import ./samples { Detail }
-import ./slow
+import ./loading_model
 
 fn fill(edit layer: Layer, radius: Radius, most: Size) -> List<Circle> {
   var found = List<Circle>()
@@ -54,7 +54,7 @@ test "it agrees with trying every millimetre" (
   for (size, most) in wanted.first_items(8) {
     before = placed.size
     for _ in 0..most {
-      placed.push(slow.first_room(placed, 1 + size, deck, padding / 3) else break)
+      placed.push(loading_model.first_room(placed, 1 + size, deck, padding / 3) else break)
     }
 
     expect fill(edit layer, 1 + size, most) == placed[before..]

@@ -28,13 +28,13 @@ pub fn checked_list(order: Quantities, batches: [Batch]) -> Text {
 
   entries = entries_for(batches)
   proof meaning.lists_the_order(entries, batches, order)
-  text = checked_text(entries)
+  text = format_and_read_back(entries)
   if not holds_order(entries, order) { fail CheckFailure.misread }
   text
 }
 
 // Returns a list with these lines, once the old reader has found just those in it.
-pub fn checked_text(entries: [Entry]) -> Text {
+pub fn format_and_read_back(entries: [Entry]) -> Text {
   proved require every entry in entries { 1 <= entry.models.size <= nests.max_pots }
   claim if succeeds {
     result.bytes == spelled(entries)

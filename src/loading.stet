@@ -20,7 +20,7 @@ pub spec fn is_loaded_from(pallet: Pallet, nests: [Waiting], limits: Limits) -> 
   }
 }
 
-pub fn load(nests: [Waiting], limits: Limits) -> List<Block> {
+pub fn load_pallets(nests: [Waiting], limits: Limits) -> List<Block> {
   proved require every waiting in nests {
     waiting.copies > 0 and waiting.taken == 0 and fits_alone(waiting.outline, limits)
   }
@@ -47,7 +47,7 @@ pub fn load(nests: [Waiting], limits: Limits) -> List<Block> {
     decreases queue.sum(waiting => waiting.copies)
 
     spec before = queue
-    pallet = pallets.load(edit queue, limits)
+    pallet = pallets.fill_pallet(edit queue, limits)
     prove placed(pallet, pallet.places[0].outline.line) > 0
     prove every line: Int { copies_of(queue, line) == copies_of(before, line) }
     prove queue.sum(waiting => waiting.copies) == before.sum(waiting => waiting.copies)

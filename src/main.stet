@@ -9,7 +9,7 @@ import csv
 import io
 import system
 import ./bellies
-import ./layers { Deck, Measure }
+import ./layers { Deck, PalletMm }
 import ./lists
 import ./meaning
 import ./nests { Rules }
@@ -27,7 +27,7 @@ import ./warnings { Warning }
 type Thousandths = Decimal(3)
 type Kilograms = Thousandths where 0.001 <= it <= 1_000_000, "must be from 0.001 to 1,000,000 kg"
 
-data PalletSize { deck: Deck, height: Measure }
+data PalletSize { deck: Deck, height: PalletMm }
 
 PalletSize is Shown {
   fn text(self) -> Text { "{@deck.length}x{@deck.width}x{@height}" }
@@ -37,7 +37,7 @@ PalletSize is FromText {
   misfit = "must be LENGTHxWIDTHxHEIGHT, each from 1 to 3,000 mm"
 
   fn read(text: Str) -> PalletSize? {
-    measures = text.split('x').map(part => Measure.of(try part.parse_digits(10)))
+    measures = text.split('x').map(part => PalletMm.of(try part.parse_digits(10)))
     [some(length), some(width), some(height)] = measures else return none
     PalletSize { deck: Deck { length, width }, height }
   }
@@ -187,7 +187,7 @@ fn print_plan(order: packing.Quantities, rules: Rules, limits: Limits) {
   claim io.write_stdout.calls.size <= 1
   claim if succeeds { io.write_stdout returned _ }
   claim before io.write_stdout(bytes) {
-    any Plan.checked_text(checked) returned text {
+    any plans.checked_plan(checked) returned text {
       bytes == text.bytes
         and bytes == plan_meaning.spelled_plan(checked)
         and promise.is_plan_for(checked, order, limits.tighten(rules), limits)
@@ -199,7 +199,7 @@ fn print_plan(order: packing.Quantities, rules: Rules, limits: Limits) {
     (any pot, quantity in order {
       quantity > 0 and (limits.misfit(pot) is not none or pot.grams > rules.lifting_grams)
     })
-      or Plan.checked_text failed _
+      or plans.checked_plan failed _
       or io.write_stdout failed _
   }
 
@@ -217,7 +217,7 @@ fn print_plan(order: packing.Quantities, rules: Rules, limits: Limits) {
   proof meaning.lists_the_order(plan.whole, batches, order)
   proof promise.from_packing(batches, order, nest_rules)
   proof plan_meaning.outlines_stay_true(plan, plan_meaning.pots_in(batches), order.keys())
-  plan_text = plan.checked_text() catch e { fail failed_check(e, "a pallet's list") }
+  plan_text = plans.checked_plan(plan) catch e { fail failed_check(e, "a pallet's list") }
   io.write_stdout(plan_text) catch e {
     fail Failure { exit: :output_lost, message: "the plan is incomplete: {e}" }
   }
@@ -248,7 +248,7 @@ fn run(options: Options) {
   claim before io.write_stdout(bytes) {
     options.pallet is none or any read_sheet<Pot>(catalogue_file) returned models {
       any read_sheet<OrderLine>(order_file) returned lines {
-        any Plan.checked_text(plan) returned _ {
+        any plans.checked_plan(plan) returned _ {
           identical(catalogue_file, options.catalogue)
             and identical(order_file, options.order)
             and bytes == plan_meaning.spelled_plan(plan)

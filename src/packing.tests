@@ -10,43 +10,46 @@ fn large() -> Pot {
 fn medium() -> Pot { pot("MEDIUM", height: 300, base: 200, top: 370, grams: 5000) }
 fn small() -> Pot { pot("SMALL", height: 160, base: 100, top: 220, grams: 1500) }
 
-fn plan(order: [(Pot, Size)], rules: Rules = usual) -> List<Text> {
+fn nests_for(order: [(Pot, Size)], rules: Rules = usual) -> List<Text> {
   pack(order_of(order), rules).map(batch => {
     "{batch.copies} x {batch.nest.pots.map(each => "{each.model}").join(" ")}"
   })
 }
 
-expect plan([]).is_empty()
+expect nests_for([]).is_empty()
 
 test "different models travel together" {
-  expect plan([(small(), 2), (large(), 1), (medium(), 1)]) == ["1 x LARGE MEDIUM SMALL SMALL"]
+  expect nests_for([(small(), 2), (large(), 1), (medium(), 1)]) == ["1 x LARGE MEDIUM SMALL SMALL"]
 }
 
 test "a light pot uses the weight that a wider one would exceed" {
-  expect plan([(large(), 5), (medium(), 6), (small(), 4)])
+  expect nests_for([(large(), 5), (medium(), 6), (small(), 4)])
     == ["2 x LARGE LARGE SMALL SMALL", "1 x LARGE MEDIUM MEDIUM", "1 x MEDIUM MEDIUM MEDIUM MEDIUM"]
 }
 
 test "a pot whose straw would make a nest too heavy goes in another" {
   order = [(large(), Size(2)), (small(), Size(2))]  // They weigh just 25 kg.
-  expect plan(order) == ["1 x LARGE LARGE SMALL SMALL"]
-  expect plan(order, Rules { ..usual, straw_grams: 1 }) == ["1 x LARGE LARGE SMALL", "1 x SMALL"]
-  expect plan(order, Rules { ..usual, straw_grams: 3001 }) == ["1 x LARGE SMALL SMALL", "1 x LARGE"]
+  expect nests_for(order) == ["1 x LARGE LARGE SMALL SMALL"]
+  expect nests_for(order, Rules { ..usual, straw_grams: 1 })
+    == ["1 x LARGE LARGE SMALL", "1 x SMALL"]
+  expect nests_for(order, Rules { ..usual, straw_grams: 3001 })
+    == ["1 x LARGE SMALL SMALL", "1 x LARGE"]
 }
 
 test "a small pot uses the height that a wider one would exceed" {
-  expect plan([(medium(), 3), (small(), 1)], Rules { ..usual, max_height: 380 })
+  expect nests_for([(medium(), 3), (small(), 1)], Rules { ..usual, max_height: 380 })
     == ["1 x MEDIUM MEDIUM SMALL", "1 x MEDIUM"]
 }
 
 test "a flared pot stands in a narrower straight one" {
   tube = pot("TUBE", height: 300, base: 280, top: 300)
   cone = pot("CONE", height: 300, base: 100, top: 340)
-  expect plan([(tube, 3), (cone, 1)]) == ["1 x TUBE CONE", "2 x TUBE"]
+  expect nests_for([(tube, 3), (cone, 1)]) == ["1 x TUBE CONE", "2 x TUBE"]
 }
 
 test "a huge order is packed a batch at a time" {
-  expect plan([(small(), 1_000_000_001)]) == ["250000000 x SMALL SMALL SMALL SMALL", "1 x SMALL"]
+  expect nests_for([(small(), 1_000_000_001)])
+    == ["250000000 x SMALL SMALL SMALL SMALL", "1 x SMALL"]
 }
 
 test "the largest measures, weights and quantities are packed" {
@@ -58,9 +61,9 @@ test "the largest measures, weights and quantities are packed" {
 
 test "a pot that's too heavy by itself is refused, unless none is ordered" {
   heavy = Pot { ..small(), grams: 25_001 }
-  expect plan([(large(), 1), (heavy, 1)]) fails TooHeavy { model: "SMALL", grams: 25_001 }
-  expect plan([(large(), 1), (heavy, 0)]) == ["1 x LARGE"]
-  expect plan([(Pot { ..small(), grams: 25_000 }, 2)]) == ["2 x SMALL"]
+  expect nests_for([(large(), 1), (heavy, 1)]) fails TooHeavy { model: "SMALL", grams: 25_001 }
+  expect nests_for([(large(), 1), (heavy, 0)]) == ["1 x LARGE"]
+  expect nests_for([(Pot { ..small(), grams: 25_000 }, 2)]) == ["2 x SMALL"]
 }
 
 test "the order of the lines doesn't matter" (lines: List<(Sketch, Detail)>) {

@@ -1,12 +1,12 @@
 // Loads one pallet, a layer at a time.
-import ./layers { Circle, Deck, Layer, Measure, Radius, is_on_deck, spans }
+import ./layers { Circle, Deck, Layer, PalletMm, Radius, is_on_deck, spans }
 import ./nests { Rules }
 import ./pots { Grams, Padding, Pot }
 
 const board_mm = 20
 const max_nests = 1000
 
-pub data Limits { deck: Deck, height: Measure, load_grams: Grams, padding: Padding }
+pub data Limits { deck: Deck, height: PalletMm, load_grams: Grams, padding: Padding }
 
 // No nest is made taller or heavier than a pallet can take.
 pub fn Limits.tighten(self, rules: Rules) -> Rules {
@@ -36,12 +36,12 @@ pub fn Limits.misfit(self, pot: Pot) -> Misfit? {
 }
 
 // All that loading needs to know about the nest on one line of the whole list.
-pub data Outline { line: Size, radius: Radius, height: Measure, grams: Grams }
+pub data Outline { line: Size, radius: Radius, height: PalletMm, grams: Grams }
 
 // A number of identical nests that aren't on any earlier pallet, and how many are on this one.
 pub data Waiting { outline: Outline, copies: Size, taken: Size = 0 } where taken <= copies
 
-pub data Place { outline: Outline, x: Measure, y: Measure, level: Level }
+pub data Place { outline: Outline, x: PalletMm, y: PalletMm, level: Level }
 pub type Level = Int where 0 <= it <= 3000
 
 // The claims on Pallet mean that no unsafe one can be made.
@@ -105,7 +105,7 @@ pub spec fn is_taken_from(pallet: Pallet, queue: [Waiting], before: [Waiting]) -
 }
 
 // Fills a pallet from a queue that's widest first.
-pub fn load(edit queue: [Waiting], limits: Limits) -> Pallet {
+pub fn fill_pallet(edit queue: [Waiting], limits: Limits) -> Pallet {
   proved require every waiting in queue { waiting.taken == 0 }
   claim terminates
   claim result.limits == limits and is_taken_from(result, queue, old queue)

@@ -52,7 +52,7 @@ pub fn Plan.new(batches: [Batch], limits: Limits) -> Plan {
     queue.push(Waiting { outline: outline_of(batch.nest, line, limits), copies: batch.copies })
   }
 
-  blocks = loading.load(queue, limits)
+  blocks = loading.load_pallets(queue, limits)
   prove every model: Text {
     plan_meaning.on_pallets(blocks, whole, model) == meaning.listed(whole, model)
   } by {
@@ -73,28 +73,29 @@ fn outline_of(nest: Nest, line: Size, limits: Limits) -> Outline {
   Outline { line, radius: width.ceil_div(2), height: nest.height(), grams: nest.grams() }
 }
 
-pub fn Plan.checked_text(self) -> Text {
-  claim if succeeds { result.bytes == plan_meaning.spelled_plan(self) }
+// Returns the plan's text, once the old reader has checked each pallet's list.
+pub fn checked_plan(plan: Plan) -> Text {
+  claim if succeeds { result.bytes == plan_meaning.spelled_plan(plan) }
 
   // The old reader has found in each pallet's list just the nests that are placed on it.
   claim if succeeds {
-    every block in @blocks {
+    every block in plan.blocks {
       any OldModule.read(list) returned found {
-        found == own_list(block.pallet, @whole) and list.bytes == spelled(found)
+        found == own_list(block.pallet, plan.whole) and list.bytes == spelled(found)
       }
     }
   }
 
-  claim if fails { lists.checked_text failed _ }
+  claim if fails { lists.format_and_read_back failed _ }
 
   var text = ""
-  for block in @blocks {
-    list = lists.checked_text(own_entries(block.pallet, @whole))
-    text.add(format_block(block, @whole, list))
+  for block in plan.blocks {
+    list = lists.format_and_read_back(own_entries(block.pallet, plan.whole))
+    text.add(format_block(block, plan.whole, list))
   }
 
-  pallet_count = @blocks.sum(block => i128(block.copies))
-  text + "SHIPMENT {pallet_count} pallets {lists.format_totals(@whole)}\n"
+  pallet_count = plan.blocks.sum(block => i128(block.copies))
+  text + "SHIPMENT {pallet_count} pallets {lists.format_totals(plan.whole)}\n"
 }
 
 // Returns the whole list's lines for the nests on one pallet, with the number that it has of each.

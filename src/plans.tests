@@ -18,7 +18,7 @@ fn tube(model: pots.Model, top: pots.Length) -> Pot { pot(model, height: 300, ba
 fn plan_for(lines: [(Pot, Size)], limits: Limits = usual) -> Text {
   rules = Rules { padding: 10, lifting_grams: 25_000, max_height: limits.height }
   batches = packing.pack(order_of(lines), rules)
-  Plan(batches, limits).checked_text()
+  checked_plan(Plan(batches, limits))
 }
 
 expect plan_for([]) == "SHIPMENT 0 pallets 0 nests 0 pots\n"

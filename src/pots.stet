@@ -43,14 +43,14 @@ pub Belly is Shown {
 pub Belly is FromText {
   fn read(text: Str) -> Belly? {
     if not text.bytes.any(c => c is '1'..='9') { return :unstated }
-    measure = records.decode<Measure>(["mm"], [copy text]) catch _ { return :unreadable }
+    measure = records.decode<BellyCell>(["mm"], [copy text]) catch _ { return :unreadable }
     :stated(measure.mm)
   }
 }
 
 // This lets csv read a belly just as it reads the other measures.
-data Measure { mm: Length }
-Measure is csv.Csv
+data BellyCell { mm: Length }
+BellyCell is csv.Csv
 
 pub data Pot {
   model: Model,

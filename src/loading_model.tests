@@ -18,7 +18,7 @@ pub fn first_room(placed: [Circle], radius: Radius, deck: Deck, padding: Int) ->
 }
 
 // Follows the rules for loading one nest at a time, and returns the places on each pallet.
-pub fn load(nests: [Outline], limits: Limits) -> List<List<Place>> {
+pub fn load_one_by_one(nests: [Outline], limits: Limits) -> List<List<Place>> {
   var waiting = nests.sorted_by(nest => (-nest.radius, nest.line)), loaded = List<List<Place>>()
   var places = List<Place>(), level = 0
   while not waiting.is_empty() {
