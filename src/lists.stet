@@ -7,6 +7,13 @@ import ./packing { Batch, Quantities }
 // Either of these means a bug, or that the old module's format has changed.
 pub type CheckFailure = refused(line: Int, reason: Text) | misread
 
+// The pallet format has no way to write an empty nest, or one that's too deep.
+pub spec fn is_writable_line(entry: Entry) -> Bool { 1 <= entry.models.size <= nests.max_pots }
+
+pub spec fn is_writable(entries: [Entry]) -> Bool {
+  every entry in entries { is_writable_line(entry) }
+}
+
 // Returns the list for batches that were packed from this order.
 pub fn checked_list(order: Quantities, batches: [Batch]) -> Text {
   // The text spells out these nests and the ordered pots, and the old reader has found them in it.
@@ -35,7 +42,7 @@ pub fn checked_list(order: Quantities, batches: [Batch]) -> Text {
 
 // Returns a list with these lines, once the old reader has found just those in it.
 pub fn format_and_read_back(entries: [Entry]) -> Text {
-  proved require every entry in entries { 1 <= entry.models.size <= nests.max_pots }
+  proved require is_writable(entries)
   claim if succeeds {
     result.bytes == spelled(entries)
       and any OldModule.read(text) returned found { text == result and found == entries }
@@ -63,7 +70,7 @@ pub fn entries_for(batches: [Batch]) -> List<Entry> {
 }
 
 fn format(entries: [Entry]) -> Text {
-  proved require every entry in entries { 1 <= entry.models.size <= nests.max_pots }
+  proved require is_writable(entries)
   claim result.bytes == spelled(entries)
 
   var text = "PALLET LIST\n"
@@ -73,13 +80,22 @@ fn format(entries: [Entry]) -> Text {
 }
 
 pub fn format_totals(entries: [Entry]) -> Text {
-  proved require every entry in entries { 1 <= entry.models.size <= nests.max_pots }
+  proved require is_writable(entries)
   claim result.bytes == meaning.spelled_totals(entries)
 
+  // The count of pots fits in an i128 all the way along. A line has up to 2^63 nests, since that's
+  // the range of an Int, and a list has no more lines than the largest Size.
+  spec most_on_a_line = nests.max_pots * (1 << 63)
+  spec most_in_all = most_on_a_line * Size.largest()
   prove every done in 0..=entries.size {
-    -(1 << 121) <= entries[..done].sum(entry => entry.copies * entry.models.size) <= 1 << 121
+    -most_in_all <= entries[..done].sum(entry => entry.copies * entry.models.size) <= most_in_all
   } by {
-    sum_bounds(entries[..done], entry => entry.copies * entry.models.size, -(1 << 65), 1 << 65)
+    sum_bounds(
+      entries[..done],
+      entry => entry.copies * entry.models.size,
+      -most_on_a_line,
+      most_on_a_line,
+    )
   }
 
   // One model's quantity fits in an Int, but the total of many models may not.
@@ -89,14 +105,14 @@ pub fn format_totals(entries: [Entry]) -> Text {
 }
 
 fn format_line(entry: Entry) -> Text {
-  proved require 1 <= entry.models.size <= nests.max_pots
+  proved require is_writable_line(entry)
   claim result.bytes == meaning.spelled_line(entry)
 
   "{entry.copies} x {format_nest(entry)} {entry.height_mm}mm {entry.grams}g\n"
 }
 
 pub fn format_nest(entry: Entry) -> Text {
-  proved require 1 <= entry.models.size <= nests.max_pots
+  proved require is_writable_line(entry)
   claim result.bytes == meaning.bracketed(entry.models)
 
   entry.models.join("[") + "]".repeat(entry.models.size - 1)

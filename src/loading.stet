@@ -76,7 +76,8 @@ fn take_repeats(edit queue: [Waiting]) -> Size {
 
   claim queue.sum(waiting => waiting.copies) < (old queue).sum(waiting => waiting.copies)
 
-  var repeats = Size(1 << 56)
+  // No nest has more copies than this, so the scarcest one on the pallet sets the number.
+  var repeats = Size.largest()
   for at, waiting in queue {
     invariant repeats >= 1 and every done in queue[..at] { repeats * done.taken <= done.copies }
 

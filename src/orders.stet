@@ -61,11 +61,12 @@ pub fn build_catalogue(rows: [(Int, Pot)]) -> Catalogue {
   catalogue
 }
 
-// Lines that name the same model add up, to at most `most_of_a_model`. Only tests lower that.
+// Lines that name the same model add up, to at most `most_of_a_model`. That's all that Quantities
+// can hold, unless a test lowers it.
 pub fn build_order(
   lines: [(Int, OrderLine)],
   catalogue: Catalogue,
-  most_of_a_model: Size = 1 << 56,
+  most_of_a_model: Size = Size.largest(),
 ) -> Quantities {
   proved require every model, pot in catalogue { pot.model == model }
   claim if succeeds { is_order_of(lines, catalogue, result) }

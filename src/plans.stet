@@ -1,6 +1,6 @@
 // Makes a loading plan, writes it, and checks each pallet's list through the old reader.
 import ./bellies { has_true_width }
-import ./lists
+import ./lists { is_writable }
 import ./loading { Block }
 import ./meaning { spelled }
 import ./nests { Nest }
@@ -12,10 +12,6 @@ import ./plan_meaning { is_true_outline, own_list, pots_in, spelled_block }
 // Each place on a pallet names a line of `whole`, which is the list for the whole order.
 pub type Plan { pub readonly whole: List<Entry>, pub readonly blocks: List<Block> }
   claim is_writable(@whole) and every block in @blocks { has_lines_of(block.pallet, @whole) }
-
-spec fn is_writable(entries: [Entry]) -> Bool {
-  every entry in entries { 1 <= entry.models.size <= nests.max_pots }
-}
 
 spec fn has_lines_of(pallet: Pallet, whole: [Entry]) -> Bool {
   every place in pallet.places { place.outline.line < whole.size }
