@@ -3,10 +3,7 @@
 
 To time a larger catalogue or another pallet, pass a number of models and a size as arguments."""
 
-import os
-import random
 import re
-import subprocess
 import sys
 import time
 from collections import Counter
@@ -16,48 +13,43 @@ sys.dont_write_bytecode = True
 sys.path.insert(0, str(Path(__file__).resolve().parent.parent / "legacy"))
 
 import pallet_list
+from large_orders import Pot, audit_weight, rng, run_program, varied_pot
 
 MODELS = int(sys.argv[1]) if len(sys.argv) > 1 else 200
 PALLET = sys.argv[2] if len(sys.argv) > 2 else "1200x800x1800"
 LENGTH, WIDTH, HEIGHT = map(int, PALLET.split("x"))
-LIFTING_KG = 40
 LOAD_KG = 600
-COLUMNS = "model,height_mm,base_mm,top_mm,rim_width_mm,rim_height_mm,wall_mm,weight_g,belly_mm\n"
-rng = random.Random(1)
 
-# Each of these returns a pot's measures and its quantity. The belly is the top unless it's a jar.
+# Each of these returns a pot and its quantity. The belly is the top unless it's a jar.
 
 
-def varied_pot(_number):
-    top = rng.randint(120, 700)
-    wall = rng.randint(6, 20)
-    base = rng.randint(top // 2, top - 20)
-    measures = rng.randint(80, 600), base, top, wall + 10, 25, wall, top * rng.randint(10, 50), top
-    return measures, rng.randint(1, 10**9)
+def ordinary_pot(_number):
+    pot = varied_pot()
+    return pot._replace(belly_mm=pot.top_mm), rng.randint(1, 10**9)
 
 
 def maybe_bellied(number):
     """Half of these have a belly wider than their top, though their mouths are wide."""
-    (*measures, top), quantity = varied_pot(number)
-    return (*measures, top + rng.choice((0, rng.randint(1, 100)))), quantity
+    pot, quantity = ordinary_pot(number)
+    return pot._replace(belly_mm=pot.top_mm + rng.choice((0, rng.randint(1, 100)))), quantity
 
 
 def thimble(_number):
     """A single layer takes 1,000 nests of these."""
     top = rng.randint(8, 24)
-    return (rng.randint(10, 30), top // 2, top, 1, 1, 1, 5, top), rng.randint(1, 10**9)
+    return Pot(rng.randint(10, 30), top // 2, top, 1, 1, 1, 5, belly_mm=top), rng.randint(1, 10**9)
 
 
 def saucer(number):
     """These make dozens of layers."""
     top = 100 + number * 600 // MODELS
-    return (rng.randint(4, 10), top // 2, top, 2, 1, 1, 50, top), rng.randint(1, 10**9)
+    return Pot(rng.randint(4, 10), top // 2, top, 2, 1, 1, 50, belly_mm=top), rng.randint(1, 10**9)
 
 
 def jar_for_every_gap(number):
     """The widest run out first, so narrower ones of every size are there to fill each gap."""
-    belly = 6 + number * 400 // MODELS
-    return (rng.randint(5, 50), 5, 3, 1, 1, 1, 1, belly), int(10 ** (9 - 6 * number / MODELS))
+    jar = Pot(rng.randint(5, 50), 5, 3, 1, 1, 1, 1, belly_mm=6 + number * 400 // MODELS)
+    return jar, int(10 ** (9 - 6 * number / MODELS))
 
 
 def audit_layer(circles, padding):
@@ -79,7 +71,10 @@ def audit_block(block, pots, padding, straw, measures_gaps):
     copies, top, grams = map(int, re.fullmatch(r"(\d+) x PALLET (\d+)mm (\d+)g\n", heading).groups())
     entries = pallet_list.read(f"PALLET LIST\n{own_list}\n")
     by_nest = {pallet_list._brackets(entry.models): entry for entry in entries}
-    radii = {nest: (max(pots[m][-1] for m in e.models) + 1) // 2 for nest, e in by_nest.items()}
+    radii = {
+        nest: (max(pots[model].belly_mm for model in entry.models) + 1) // 2
+        for nest, entry in by_nest.items()
+    }
 
     placed, level = Counter(), 0
     for layer in layers:
@@ -96,9 +91,9 @@ def audit_block(block, pots, padding, straw, measures_gaps):
     assert placed.total() <= 1000
     assert top == level - padding - 20 <= HEIGHT
     for entry in entries:
-        assert len(entry.models) == 1 or all(pots[m][-1] == pots[m][2] for m in entry.models)
-        outer, *nested = (pots[model][-2] for model in entry.models)
-        assert entry.grams == outer + sum(each + straw for each in nested) <= LIFTING_KG * 1000
+        if len(entry.models) > 1:
+            assert all(pots[model].belly_mm == pots[model].top_mm for model in entry.models)
+        audit_weight(entry, pots, straw)
     assert grams == sum(entry.copies * entry.grams for entry in entries) <= LOAD_KG * 1000
     return copies, entries
 
@@ -107,18 +102,10 @@ def plan_and_audit(make_pot, padding, straw=0):
     made = {f"P{number}": make_pot(number) for number in range(MODELS)}
     pots = {model: pot for model, (pot, _) in made.items()}
     order = Counter({model: quantity for model, (_, quantity) in made.items()})
-    Path("catalogue.csv").write_text(
-        COLUMNS + "".join(f"{model},{','.join(map(str, pot))}\n" for model, pot in pots.items())
-    )
-    Path("order.csv").write_text(
-        "model,quantity\n" + "".join(f"{model},{quantity}\n" for model, quantity in order.items())
-    )
 
-    options = f"--padding {padding} --lift {LIFTING_KG} --straw {straw}".split()
-    options += f"--pallet {PALLET} --load {LOAD_KG}".split()
     started = time.monotonic()
-    command = [os.environ["PROGRAM"], "catalogue.csv", "order.csv", *options]
-    *blocks, last_line = subprocess.check_output(command, text=True).split("\n\n")
+    plan = run_program(pots, order, padding, straw, "--pallet", PALLET, "--load", str(LOAD_KG))
+    *blocks, last_line = plan.split("\n\n")
     print(f"{make_pot.__name__}: {len(blocks)} blocks in {time.monotonic() - started:.1f} s")
 
     pallets, nests, listed = 0, 0, Counter()
@@ -134,10 +121,10 @@ def plan_and_audit(make_pot, padding, straw=0):
     assert last_line == f"SHIPMENT {pallets} pallets {nests} nests {order.total()} pots\n"
 
 
-plan_and_audit(varied_pot, padding=10)
+plan_and_audit(ordinary_pot, padding=10)
 plan_and_audit(thimble, padding=1)
 plan_and_audit(saucer, padding=1)
 plan_and_audit(jar_for_every_gap, padding=0)
-plan_and_audit(varied_pot, padding=10, straw=10_000)
+plan_and_audit(ordinary_pot, padding=10, straw=10_000)
 plan_and_audit(thimble, padding=1, straw=300)
 plan_and_audit(maybe_bellied, padding=10)
