@@ -154,6 +154,8 @@ fn first_gap(
   for at, circle in circles {
     invariant radius <= y <= 2 * pots.max_mm
     invariant if first_x == last_x { is_clear_of(circles[..at], first_x, y, padding + radius) }
+
+    // There's no room anywhere in the strip below y.
     invariant every x in first_x..=last_x {
       every lower in radius..y { not is_clear_of(circles, x, lower, padding + radius) }
     }
