@@ -107,8 +107,11 @@ fn read_sheet<T: csv.Csv + Owned>(file: cli.File) -> Sheet<T> {
 
   claim if fails { io.read failed _ or sheets.read failed _ }
 
-  bytes = io.read(file.path()) catch e { fail Failure { exit: :bad_input, message: "{e}" } }
-  sheets.read<T>(bytes.utf8_lossy()) catch e { fail bad_input(file, e) }
+  text = io.read(file.path()).utf8_lossy() catch e {
+    fail Failure { exit: :bad_input, message: "{e}" }
+  }
+
+  sheets.read<T>(text) catch e { fail bad_input(file, e) }
 }
 
 fn bad_input(file: cli.File, problem: sheets.BadInput) -> Failure {
